@@ -1,0 +1,14 @@
+# Notes
+
+## Open questions
+- **Can one request return an item twice?** The spec says that too few candidates mean a shortfall and never padding, so it can't. Separate requests are independent, even for one member, so requests for one pair each give draws with replacement.
+- **What is a pair's "exact chance" when earlier draws have removed items?** It's taken to be the chance of that draw, given the request's earlier ones. It isn't the chance of being somewhere in the sample.
+- **Do the date and the allowed types belong to a member or to a batch?** They're taken to belong to a batch. Members that need different ones go in different batches.
+- **Does a known pair have a date?** The spec only gives dates for availability, so a known or held-out pair is excluded on every date.
+
+## Rules that must always hold
+1. I never get a pair that I listed as known or held out.
+2. I never get an item that's unavailable on my date, or whose type I didn't allow.
+3. Eligible items keep their exact relative weights, and the chance that I'm told is the real one.
+4. A draw is never retried because of an exclusion, even for a member who is linked to almost everything.
+5. If a member has too few candidates, I get them all and I'm told how many are missing. Nothing is repeated or made up to fill the gap.
