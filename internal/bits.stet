@@ -1,0 +1,34 @@
+// Turns the user's random bits into tickets, with no bias.
+
+// A random word is unusable less than half of the time, so a working source gives this many
+// unusable ones in a row with a chance below 2^-128.
+const max_words = 128
+
+// The source of random bits gave 128 unusable words in a row, so it isn't random.
+pub data StuckBits {}
+
+StuckBits is Shown {
+  fn text(self) -> Text {
+    "the random bits are stuck: {max_words} words in a row were unusable"
+  }
+}
+
+// Returns a number from 0 to total - 1, each equally likely.
+pub fn random_ticket<E>(total: Int, bits: fn() -> u64 fails E) -> Int fails E | StuckBits {
+  require total > 0
+
+  for _ in 0..max_words {
+    if ticket_of(bits(), total) is some(ticket) { return ticket }
+  }
+
+  fail StuckBits {}
+}
+
+// The 2^64 words fall into blocks of `total` words, and a block has each ticket once. If the last
+// block is incomplete then its words are unusable, since they would favor the low tickets.
+pub fn ticket_of(word: u64, total: Int) -> Int? {
+  require total > 0
+
+  ticket = word % u64(total)
+  if word - ticket <= u64.max_value() - u64(total - 1) { Int(ticket) } else { none }
+}
