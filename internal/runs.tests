@@ -1,0 +1,14 @@
+test "exclusions may be out of order and repeated" {
+  expect open_runs([5, 2, 5, 3], 8)
+    == [Run { start: 0, end: 2 }, Run { start: 4, end: 5 }, Run { start: 6, end: 8 }]
+}
+
+test "a member who is linked to all but one position has one run" {
+  excluded = List.filled_by(1000, position => Size(position)).filter(position => position != 617)
+  expect open_runs(excluded, 1000) == [Run { start: 617, end: 618 }]
+}
+
+test "no run is empty" {
+  expect open_runs([0, 1], 2).is_empty()
+  expect open_runs([], 0).is_empty()
+}
