@@ -1,0 +1,51 @@
+// Items, and the rules that say which of them can be drawn and how often.
+
+import time { Date }
+
+pub data Item {
+  id: Int,
+  // How popular the item is. Only the ratios between weights matter.
+  weight: Int = 1,
+  // The item's type, such as "book".
+  kind: Text = "",
+  // The item is available on both of these days and between them. None means no limit.
+  first_day: Date? = none,
+  last_day: Date? = none,
+}
+
+// With `popularity`, an item's chance is in proportion to its weight, so one whose weight is 0
+// isn't a candidate. With `uniform`, weights are ignored.
+pub type Weighting = uniform | popularity
+
+pub data Rules {
+  weighting: Weighting,
+  // The allowed types of item. None allows every type, and an empty set allows no type.
+  kinds: Set<Text>? = none,
+  // The day on which items have to be available. It can be left out if no allowed item has dates.
+  day: Date? = none,
+}
+
+// The rules have no day, so there's no telling whether this item is available.
+pub data DayNeeded { item: Int }
+
+DayNeeded is Shown {
+  fn text(self) -> Text {
+    "item {@item} has availability dates, so the rules need a day"
+  }
+}
+
+// Returns how many tickets the item gets, which is 0 if it can't be drawn.
+internal fn Rules.tickets_for(self, item: Item) -> Int fails DayNeeded {
+  if @kinds is some(kinds) and not kinds.has(item.kind) { return 0 }
+
+  if item.first_day is not none or item.last_day is not none {
+    day = @day else fail DayNeeded { item: item.id }
+    if item.first_day is some(first) and day < first { return 0 }
+    if item.last_day is some(last) and last < day { return 0 }
+  }
+
+  match @weighting {
+    :uniform => 1
+    :popularity => item.weight
+  }
+}
