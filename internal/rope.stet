@@ -1,0 +1,82 @@
+// The tickets that a request hasn't drawn yet, as a list from which ranges can be cut.
+//
+// It's an AVL tree whose leaves are spans of consecutive numbers. A cut adds one leaf, so a lookup
+// or a cut takes time logarithmic in the number of cuts so far, whatever order they come in.
+
+pub type Rope = span(Span) | fork(Fork)
+
+type Span { first: Int, size: Int }
+type Fork { size: Int, height: Int, left: Rope, right: Rope }
+
+// Returns the numbers from 0 to size - 1.
+pub fn Rope.new(size: Int) -> Rope { :span(Span { first: 0, size }) }
+
+pub fn Rope.size(self) -> Int {
+  match self {
+    :span(span) => span.size
+    :fork(fork) => fork.size
+  }
+}
+
+pub fn Rope.at(self, index: Int) -> Int {
+  match self {
+    :span(span) => span.first + index
+    :fork(fork) if index < fork.left.size() => fork.left.at(index)
+    :fork(fork) => fork.right.at(index - fork.left.size())
+  }
+}
+
+// Cuts out the numbers at the indexes from start up to but not including end.
+pub fn Rope.without(take self, start: Int, end: Int) -> Rope {
+  if start == end { return self }
+
+  match take self {
+    :span(span) => joined(
+      :span(Span { first: span.first, size: start }),
+      :span(Span { first: span.first + end, size: span.size - end }),
+    )
+    :fork(fork) => {
+      Fork { left, right, .. } = take fork
+      middle = left.size()
+      balanced(
+        left.without(min(start, middle), min(end, middle)),
+        right.without(max(start - middle, 0), max(end - middle, 0)),
+      )
+    }
+  }
+}
+
+fn Rope.height(self) -> Int {
+  match self {
+    :span(_) => 0
+    :fork(fork) => fork.height
+  }
+}
+
+fn joined(take left: Rope, take right: Rope) -> Rope {
+  size = left.size() + right.size()
+  :fork(Fork { size, height: max(left.height(), right.height()) + 1, left, right })
+}
+
+// Joins two ropes whose heights differ by at most 2, and rotates them to differ by at most 1.
+fn balanced(take left: Rope, take right: Rope) -> Rope {
+  if left.height() > right.height() + 1 {
+    (outer, inner) = halves(left)
+    if outer.height() >= inner.height() { return joined(outer, joined(inner, right)) }
+    (inner_left, inner_right) = halves(inner)
+    joined(joined(outer, inner_left), joined(inner_right, right))
+  } else if right.height() > left.height() + 1 {
+    (inner, outer) = halves(right)
+    if outer.height() >= inner.height() { return joined(joined(left, inner), outer) }
+    (inner_left, inner_right) = halves(inner)
+    joined(joined(left, inner_left), joined(inner_right, outer))
+  } else {
+    joined(left, right)
+  }
+}
+
+fn halves(take rope: Rope) -> (Rope, Rope) {
+  :fork(fork) = take rope else panic("a rope that's taller than another is a fork")
+  Fork { left, right, .. } = take fork
+  (left, right)
+}
