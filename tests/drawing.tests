@@ -1,0 +1,99 @@
+// Examples, written as a user of the package would write them.
+
+import absent { Item, Pair, Pool, Relation, Request, Rules, Sample, Weighting }
+import random
+import time { Date }
+
+const member = 7
+
+// Items 10 to 15, of which the member knows 11 and has 13 held out.
+fn shop(weighting: Weighting) -> Pool {
+  weights = [1, 50, 2, 50, 0, 3]
+  items = List.filled_by(weights.size, index => Item { id: 10 + index, weight: weights[index] })
+  relation = Relation.new(items, [Pair { member, item: 11 }], [Pair { member, item: 13 }])
+  Pool.new(relation, Rules { weighting })
+}
+
+data OutOfBits {}
+
+// A small word is its own ticket.
+fn sample_with(pool: Pool, count: Size, words: [u64]) -> Sample {
+  var unused = words.reversed()
+  samples = pool.draw([Request { member, count }], () => unused.pop() else fail OutOfBits {})
+  expect unused.is_empty()
+  samples[0]
+}
+
+fn summary(sample: Sample) -> Text {
+  sample.draws.map(draw => "{draw.pair.item} at {draw.chance}").join(", ")
+}
+
+test "by popularity, each candidate wins with as many tickets as its weight" {
+  winners = List.filled_by(6, ticket => summary(sample_with(shop(:popularity), 1, [u64(ticket)])))
+  expect winners == ["10 at 1/6", "12 at 2/6", "12 at 2/6", "15 at 3/6", "15 at 3/6", "15 at 3/6"]
+}
+
+test "uniformly, each candidate wins with one ticket" {
+  winners = List.filled_by(4, ticket => summary(sample_with(shop(:uniform), 1, [u64(ticket)])))
+  expect winners == ["10 at 1/4", "12 at 1/4", "14 at 1/4", "15 at 1/4"]
+}
+
+test "a later draw's chance leaves out the earlier draws" {
+  sample = sample_with(shop(:popularity), 3, [2, 1, 0])
+  expect summary(sample) == "12 at 2/6, 15 at 3/4, 10 at 1/1" and sample.shortfall == 0
+  expect sample.draws[1].chance.to_float() == 0.75
+}
+
+test "too few candidates give a shortfall, and no padding" {
+  sample = sample_with(shop(:popularity), 5, [0, 0, 0])
+  expect summary(sample) == "10 at 1/6, 12 at 2/5, 15 at 3/3" and sample.shortfall == 2
+}
+
+test "no bits are used when there's nothing to draw" {
+  expect sample_with(shop(:uniform), 0, []) == Sample { member, draws: [], shortfall: 0 }
+
+  empty = Pool.new(Relation.new([], []), Rules { weighting: :uniform })
+  expect sample_with(empty, 3, []) == Sample { member, draws: [], shortfall: 3 }
+}
+
+test "the largest count gets every candidate" {
+  samples = shop(:uniform).draw([Request { member, count: Int.max_value() }], () => 0)
+  expect samples[0].draws.size == 4 and samples[0].shortfall == Int.max_value() - 4
+}
+
+test "running out of bits is a failure, and not a shortfall" {
+  expect sample_with(shop(:uniform), 2, [0]) fails OutOfBits {}
+}
+
+test "an unavailable item or one of another type is never drawn" {
+  items: List<Item> = [
+    Item { id: 1, kind: "film", first_day: Date.of(2027, 1, 8) },
+    Item { id: 2, kind: "book" },
+    Item { id: 3, kind: "film", first_day: Date.of(2027, 1, 7) },
+    Item { id: 4, kind: "film", last_day: Date.of(2027, 1, 6) },
+  ]
+
+  rules = Rules { weighting: :uniform, kinds: Set.of(["film"]), day: Date.of(2027, 1, 7) }
+  sample = sample_with(Pool.new(Relation.new(items, []), rules), 4, [0])
+  expect summary(sample) == "3 at 1/1" and sample.shortfall == 3
+}
+
+test "a light item is found in one try when a known one has nearly all the weight" {
+  items: List<Item> = [Item { id: 1, weight: Int.max_value() - 1 }, Item { id: 2, weight: 1 }]
+  relation = Relation.new(items, [Pair { member, item: 1 }])
+  pool = Pool.new(relation, Rules { weighting: :popularity })
+  expect summary(sample_with(pool, 1, [each(0, 12_345, u64.max_value())])) == "2 at 1/1"
+}
+
+test "with real random bits, pairs turn up as often as their chances say" {
+  var rng = random.new(1), wins = Map<Int, Int>()
+  requests = List.filled(6000, Request { member, count: 1 })
+  for sample in shop(:popularity).draw(requests, () => rng.next()) {
+    wins.increment(sample.draws[0].pair.item)
+  }
+
+  // The standard deviations are 29 to 39.
+  expect wins.size == 3
+  expect (wins[10] - 1000).abs() < 120 and (wins[12] - 2000).abs() < 120
+  expect (wins[15] - 3000).abs() < 120
+}
