@@ -44,9 +44,11 @@ pub fn Pool.new(relation: Relation, rules: Rules) -> Pool fails DayNeeded {
 // same member may get the same pair. Each call of `bits` has to return 64 fresh random bits.
 pub fn Pool.draw<E>(self, requests: [Request], bits: fn() -> u64 fails E) -> List<Sample>
     fails E | StuckBits {
-  var samples = List<Sample>()
+  // A member with many links tends to have many requests, so its exclusions are subtracted once.
+  var remainders = Map<Int, Remainder>(), samples = List<Sample>()
   for request in requests {
-    samples.push(@sample(request, @remainder_for(request.member), bits))
+    remainder = remainders.get_or_insert_by(request.member, () => @remainder_for(request.member))
+    samples.push(@sample(request, remainder, bits))
   }
 
   samples

@@ -1,0 +1,86 @@
+// Draws from a million items, in the shapes that would stall a simpler sampler. It checks every
+// answer, and prints how long each step took.
+
+import absent { Item, Pair, Pool, Relation, Request, Rules, Sample }
+import random
+
+const item_count = 1_000_000
+
+// This member is linked to every item but the multiples of 100,000.
+const hub = -1
+
+// This member is linked to every even item, which leaves as many runs as there can be.
+const striped = -2
+
+// Each ordinary member is linked to evenly spaced items, starting at its own id.
+const member_count = 200_000
+const links_each = 20
+const link_step = 30_000
+
+fn is_linked(pair: Pair) -> Bool {
+  if pair.member == hub { return pair.item % 100_000 != 0 }
+  if pair.member == striped { return pair.item % 2 == 0 }
+  gap = pair.item - pair.member
+  0 <= gap < links_each * link_step and gap % link_step == 0
+}
+
+fn known_pairs() -> List<Pair> {
+  var pairs = List<Pair>()
+  for member in [hub, striped] {
+    for item in 0..item_count {
+      if is_linked(Pair { member, item }) { pairs.push(Pair { member, item }) }
+    }
+  }
+
+  for member in 0..member_count {
+    for link in 0..links_each { pairs.push(Pair { member, item: member + link * link_step }) }
+  }
+
+  pairs
+}
+
+fn timed<T, E>(title: Str, work: fn() -> T fails E) -> T fails E {
+  start = Clock.monotonic()
+  answer = work()
+  Console.print("{title}: {(Clock.monotonic() - start).ms()} ms")
+  answer
+}
+
+// Each sample should have `size` different absent pairs, and report the rest as its shortfall.
+fn check(samples: [Sample], requests: [Request], size: Int) {
+  require samples.size == requests.size
+
+  for index, sample in samples {
+    request = requests[index]
+    is_right = sample.draws.size == size
+      and sample.shortfall == request.count - size
+      and Set.of(sample.draws.map(draw => draw.pair.item)).size == size
+      and sample.draws.all(draw => draw.pair.member == request.member and not is_linked(draw.pair))
+    if not is_right { panic("sample {index} is wrong") }
+  }
+}
+
+fn try_batch(title: Str, pool: Pool, requests: [Request], size: Int, bits: fn() -> u64) {
+  check(timed(title, () => pool.draw(requests, bits)), requests, size)
+}
+
+fn main() {
+  var rng = random.new(1), known = known_pairs()
+  rng.shuffle(edit known)
+  items = List.filled_by(item_count, id => Item { id, weight: 1 + item_count / (id + 1) })
+  relation = timed("index {known.size} pairs", () => Relation.new(items, known))
+  pool = timed("make a pool", () => Pool.new(relation, Rules { weighting: :popularity }))
+
+  everyone = List.filled_by(member_count, member => Request { member, count: 10 })
+  try_batch("10 for each of 200,000 members", pool, everyone, 10, () => rng.next())
+
+  for_hub = List.filled(100_000, Request { member: hub, count: 20 })
+  try_batch("100,000 requests for the hub", pool, for_hub, 10, () => rng.next())
+
+  for_striped = List.filled(100_000, Request { member: striped, count: 10 })
+  try_batch("100,000 requests for the striped member", pool, for_striped, 10, () => rng.next())
+
+  everything = [Request { member: 0, count: item_count }]
+  try_batch("all of one member's candidates", pool, everything, 999_980, () => rng.next())
+  try_batch("the same, with bits that are all 0", pool, everything, 999_980, () => 0)
+}
