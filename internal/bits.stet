@@ -16,6 +16,7 @@ StuckBits is Shown {
 // Returns a number from 0 to total - 1, each equally likely.
 pub fn random_ticket<E>(total: Int, bits: fn() -> u64 fails E) -> Int fails E | StuckBits {
   require total > 0
+  claim if succeeds { 0 <= result < total }
 
   for _ in 0..max_words {
     if ticket_of(bits(), total) is some(ticket) { return ticket }
@@ -28,7 +29,25 @@ pub fn random_ticket<E>(total: Int, bits: fn() -> u64 fails E) -> Int fails E | 
 // block is incomplete then its words are unusable, since they would favor the low tickets.
 pub fn ticket_of(word: u64, total: Int) -> Int? {
   require total > 0
+  claim (result is not none) == (word / total < words_per_ticket(total))
+  claim if result is some(value) { value == word % total }
 
   ticket = word % u64(total)
   if word - ticket <= u64.max_value() - u64(total - 1) { Int(ticket) } else { none }
+}
+
+spec fn words_per_ticket(total: Int) -> Int {
+  require total > 0
+
+  (1 << 64) / total
+}
+
+// Every ticket comes from the same number of words, one in each complete block.
+pub proof fn tickets_are_equally_likely(total: Int, ticket: Int, word: u64) {
+  require 0 <= ticket < total
+  claim (ticket_of(word, total) == some(ticket))
+    == any block in 0..words_per_ticket(total) { word == block * total + ticket }
+
+  // Those words all exist.
+  claim every block in 0..words_per_ticket(total) { block * total + ticket <= u64.max_value() }
 }

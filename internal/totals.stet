@@ -1,30 +1,53 @@
-// Cumulative weights. Think of a raffle in which each position holds as many consecutive tickets as
-// its weight, so that a uniform ticket picks a position in exact proportion to its weight.
+// Cumulative weights. Each position holds as many consecutive tickets as its weight, so that a
+// uniform ticket picks a position in exact proportion to its weight.
+
+import ./raffle { are_weights, first_ticket, holder_of, holds, has_one_holder }
 
 // sums[p] is the total weight of the positions before p, and so is p's first ticket.
-pub type Totals { sums: List<Int> }
+pub type Totals { sums: List<Int>, pub readonly weights: ProofOnly<List<Int>> }
+  claim are_weights(@weights) and @sums.size == @weights.size + 1
+  claim every position, sum in @sums { sum == first_ticket(@weights, position) }
 
 // The position that holds a ticket, and how many of that position's tickets come before it.
 pub data Holder { position: Size, weight: Int, offset: Int }
 
-// No weight may be negative, and their sum has to fit in an Int.
 pub fn Totals.new(weights: [Int]) -> Totals {
+  proved require are_weights(weights) and weights.sum() <= Int.max_value()
+  claim result.weights == weights
+
   var sums: List<Int> = [0], sum = 0
-  for weight in weights {
+  for done, weight in weights {
+    invariant sum == first_ticket(weights, done) and sums.size == done + 1
+    invariant every position, each_sum in sums { each_sum == first_ticket(weights, position) }
+
     sum += weight
     sums.push(sum)
   }
 
-  Totals { sums }
+  Totals { sums, weights: proof_only(weights) }
 }
 
-pub fn Totals.before(self, position: Size) -> Int { @sums[position] }
+pub fn Totals.before(self, position: Size) -> Int {
+  proved require position <= @weights.size
+  claim result == first_ticket(@weights, position)
 
-pub fn Totals.total(self) -> Int { @sums[@sums.size - 1] }
+  @sums[position]
+}
 
-// The ticket has to be less than the total.
+pub fn Totals.total(self) -> Int {
+  claim result == @weights.sum()
+
+  @sums[@sums.size - 1]
+}
+
 pub fn Totals.holder(self, ticket: Int) -> Holder {
+  proved require 0 <= ticket < @weights.sum()
+  claim result.position == holder_of(@weights, ticket) and holds(@weights, result.position, ticket)
+  claim result.weight == @weights[result.position]
+  claim result.offset == ticket - first_ticket(@weights, result.position)
+
   position = @sums.partition_point(sum => sum <= ticket) - 1
+  proof has_one_holder(@weights, position, ticket)
   first = @sums[position]
   Holder { position, weight: @sums[position + 1] - first, offset: ticket - first }
 }
