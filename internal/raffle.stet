@@ -21,11 +21,21 @@ pub spec fn holds(weights: [Int], position: Int, ticket: Int) -> Bool {
 }
 
 pub spec fn holder_of(weights: [Int], ticket: Int) -> Int {
+  claim 0 <= result <= weights.size
   claim if are_weights(weights) and 0 <= ticket < weights.sum() { holds(weights, result, ticket) }
 
   if weights.is_empty() { return 0 }
   earlier = weights[..weights.size - 1]
   if ticket < earlier.sum() { holder_of(earlier, ticket) } else { earlier.size }
+}
+
+// When some positions lose their weight, the tickets that are left get new numbers. This takes a
+// ticket's number under `after`, and returns the one that it had under `before`.
+pub spec fn renumbered(after: [Int], before: [Int], ticket: Int) -> Int {
+  require after.size == before.size
+
+  position = holder_of(after, ticket)
+  first_ticket(before, position) + ticket - first_ticket(after, position)
 }
 
 pub proof fn tickets_ascend(weights: [Int], low: Int, high: Int) {

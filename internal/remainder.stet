@@ -1,25 +1,133 @@
 // What's left of the tickets once a member's exclusions are subtracted. The tickets that are left
 // are renumbered from 0 with no gaps, so every number below the total is a usable draw.
 
-import ./runs { Run }
+import ./raffle {
+  are_weights, first_ticket, holder_of, holds, has_one_holder, renumbered, tickets_ascend,
+}
+import ./runs { Run, are_runs, is_open }
 import ./totals { Totals }
 
 // For each open run, this has the cumulative weights of the runs and the run's first ticket in the
 // original numbering.
-pub type Remainder { run_totals: Totals, first_tickets: List<Int> }
+pub type Remainder {
+  run_totals: Totals,
+  first_tickets: List<Int>,
+  runs: ProofOnly<List<Run>>,
+  // Each position's weight before and after the subtraction.
+  pub readonly all: ProofOnly<List<Int>>,
+  pub readonly kept: ProofOnly<List<Int>>,
+}
+  claim are_runs(@runs, @all.size) and is_masked(@kept, @all, @runs)
+  claim @run_totals.weights.size == @runs.size and @first_tickets.size == @runs.size
+  claim every index, run in @runs {
+    @run_totals.weights[index] == first_ticket(@all, run.end) - first_ticket(@all, run.start)
+      and @first_tickets[index] == first_ticket(@all, run.start)
+  }
 
 // Takes time in proportion to the number of runs, however many positions they hold.
 pub fn Remainder.new(totals: Totals, runs: [Run]) -> Remainder {
+  proved require are_runs(runs, totals.weights.size)
+  claim result.all == totals.weights and is_masked(result.kept, result.all, runs)
+
+  spec all = totals.weights
+  spec kept =
+    range_list(0, all.size).map(position => if is_open(runs, position) { all[position] } else { 0 })
+  prove is_masked(kept, all, runs)
+
+  run_weights = runs.map(run => totals.before(run.end) - totals.before(run.start))
+  prove every run in runs { first_ticket(all, run.start) <= first_ticket(all, run.end) } by {
+    tickets_ascend(all, run.start, run.end)
+  }
+
   Remainder {
-    run_totals: Totals.new(runs.map(run => totals.before(run.end) - totals.before(run.start))),
+    run_totals: Totals.new(run_weights),
     first_tickets: runs.map(run => totals.before(run.start)),
+    runs: proof_only(runs),
+    all: proof_only(all),
+    kept: proof_only(kept),
   }
 }
 
-pub fn Remainder.total(self) -> Int { @run_totals.total() }
+pub fn Remainder.total(self) -> Int {
+  claim result == @kept.sum()
+
+  proof runs_line_up(@kept, @all, @runs, @run_totals.weights, @runs.size)
+  @run_totals.total()
+}
 
 // Returns the number that a ticket had before the exclusions were subtracted.
 pub fn Remainder.original(self, ticket: Int) -> Int {
+  proved require 0 <= ticket < @kept.sum()
+  claim result == renumbered(@kept, @all, ticket)
+
+  proof runs_line_up(@kept, @all, @runs, @run_totals.weights, @runs.size)
   run = @run_totals.holder(ticket)
+  proof runs_line_up(@kept, @all, @runs, @run_totals.weights, run.position)
+  proof run_is_shifted(@kept, @all, @runs[run.position], ticket)
   @first_tickets[run.position] + run.offset
+}
+
+// Open positions keep their weights, and the others have none.
+pub spec fn is_masked(kept: [Int], all: [Int], runs: [Run]) -> Bool {
+  are_weights(all)
+    and are_weights(kept)
+    and kept.size == all.size
+    and every position, weight in kept {
+      weight == if is_open(runs, position) { all[position] } else { 0 }
+    }
+}
+
+// The runs before an index hold all the tickets that are kept before that run starts.
+proof fn runs_line_up(kept: [Int], all: [Int], runs: [Run], run_weights: [Int], index: Int) {
+  require are_runs(runs, all.size), is_masked(kept, all, runs)
+  require 0 <= index <= runs.size, run_weights.size == runs.size
+  require every at, run in runs {
+    run_weights[at] == first_ticket(all, run.end) - first_ticket(all, run.start)
+  }
+
+  decreases index
+  claim first_ticket(run_weights, index)
+    == first_ticket(kept, if index < runs.size { runs[index].start } else { kept.size })
+
+  gap_start = if index > 0 { runs[index - 1].end } else { 0 }
+  gap_end = if index < runs.size { runs[index].start } else { kept.size }
+  prove every position in gap_start..gap_end { not is_open(runs, position) }
+  gap_is_empty(kept, gap_start, gap_end)
+  if index > 0 {
+    runs_line_up(kept, all, runs, run_weights, index - 1)
+    prove every position in runs[index - 1].start..gap_start { is_open(runs, position) }
+    same_weights_same_tickets(kept, all, runs[index - 1].start, gap_start)
+  }
+}
+
+proof fn gap_is_empty(weights: [Int], start: Int, end: Int) {
+  require 0 <= start <= end <= weights.size
+  require every position in start..end { weights[position] == 0 }
+  claim first_ticket(weights, end) == first_ticket(weights, start)
+}
+
+proof fn same_weights_same_tickets(kept: [Int], all: [Int], start: Int, end: Int) {
+  require 0 <= start <= end <= kept.size, kept.size == all.size
+  require every position in start..end { kept[position] == all[position] }
+  claim first_ticket(kept, end) - first_ticket(kept, start)
+    == first_ticket(all, end) - first_ticket(all, start)
+}
+
+// All of a run's tickets move by the same amount.
+proof fn run_is_shifted(kept: [Int], all: [Int], run: Run, ticket: Int) {
+  require are_weights(kept), kept.size == all.size, run.start <= run.end <= all.size
+  require every position in run.start..run.end { kept[position] == all[position] }
+  require 0
+    <= ticket - first_ticket(kept, run.start)
+    < first_ticket(all, run.end) - first_ticket(all, run.start)
+  claim 0 <= ticket < kept.sum()
+  claim renumbered(kept, all, ticket)
+    == first_ticket(all, run.start) + ticket - first_ticket(kept, run.start)
+
+  same_weights_same_tickets(kept, all, run.start, run.end)
+  tickets_ascend(kept, run.start, run.end)
+  position = holder_of(kept, ticket)
+  if position < run.start { tickets_ascend(kept, position, run.start) }
+  if position >= run.end { tickets_ascend(kept, run.end, position) }
+  same_weights_same_tickets(kept, all, run.start, position)
 }

@@ -4,13 +4,34 @@
 // The positions from start up to but not including end.
 pub data Run { start: Size, end: Size }
 
+// The runs are in ascending order, don't overlap, and lie below `size`.
+pub spec fn are_runs(runs: [Run], size: Int) -> Bool {
+  (every run in runs { run.start <= run.end <= size }) and every later in 0..runs.size {
+    every earlier in 0..later { runs[earlier].end <= runs[later].start }
+  }
+}
+
+pub spec fn is_open(runs: [Run], position: Int) -> Bool {
+  any run in runs { run.start <= position < run.end }
+}
+
 // Returns the positions below `size` that aren't excluded, as runs in ascending order. The excluded
-// positions may come in any order and may repeat, but have to be below `size`.
+// positions may come in any order and may repeat.
 pub fn open_runs(take excluded: List<Size>, size: Size) -> List<Run> {
+  proved require every position in excluded { position < size }
+  claim are_runs(result, size)
+  claim every position in 0..size {
+    is_open(result, position) == not (old excluded).has(position)
+  }
+
   excluded.sort_by_int(position => position)
 
   var runs = List<Run>(), start: Size = 0
-  for position in excluded {
+  for done, position in excluded {
+    invariant start == if done == 0 { 0 } else { excluded[done - 1] + 1 }
+    invariant are_runs(runs, start)
+    invariant every other in 0..start { is_open(runs, other) == not excluded.has(other) }
+
     if start < position { runs.push(Run { start, end: position }) }
     start = position + 1
   }
