@@ -1,7 +1,7 @@
 // The user's items and pairs, checked once and indexed by member.
 
 import ./items { Item }
-import ./runs { Run, open_runs }
+import ./runs { Run, are_runs, is_open, open_runs }
 
 pub data Pair { member: Int, item: Int }
 
@@ -27,20 +27,53 @@ BadData is Shown {
 
 // A relation never changes, and its copies share their data, so a copy takes constant time.
 pub type Relation { items: Frozen<List<Item>>, runs_by_member: Frozen<Map<Int, List<Run>>> }
+  claim are_usable(@items.value) and have_distinct_ids(@items.value)
+  claim every _, runs in @runs_by_member.value { are_runs(runs, @items.value.size) }
 
 // Neither a known pair nor a held-out one is ever drawn. Pairs may come in any order and may
 // repeat.
 pub fn Relation.new(take items: List<Item>, known: [Pair], held_out: [Pair] = []) -> Relation
     fails BadData {
+  spec given = old items
+
+  claim succeeds
+    == (are_usable(given)
+      and have_distinct_ids(given)
+      and are_listed(known, given)
+      and are_listed(held_out, given))
+  claim if succeeds { result.item_list() == given }
+  claim if succeeds {
+    every member: Int {
+      every position, item in given {
+        result.is_absent(member, position)
+          == not (is_among(known, member, item.id) or is_among(held_out, member, item.id))
+      }
+    }
+  }
+
   check_items(items)
   positions = positions_by_id(items)
 
   var excluded = Map<Int, List<Size>>()
-  exclude(edit excluded, known, positions)
-  exclude(edit excluded, held_out, positions)
+  exclude(edit excluded, known, positions, proof_only(items))
+  exclude(edit excluded, held_out, positions, proof_only(items))
 
   var runs_by_member = Map<Int, List<Run>>()
-  for member, linked in excluded { runs_by_member[member] = open_runs(linked, items.size) }
+  for member, linked in excluded {
+    invariant every _, runs in runs_by_member { are_runs(runs, items.size) }
+    invariant every other: Int {
+      runs_by_member.has(other) == (excluded.has(other) and not _rest.has(other))
+    }
+
+    invariant every other, runs in runs_by_member {
+      every position in 0..items.size {
+        is_open(runs, position) == not is_excluded(excluded, other, position)
+      }
+    }
+
+    runs_by_member[member] = open_runs(linked, items.size)
+  }
+
   Relation { items: Frozen.of(items), runs_by_member: Frozen.of(runs_by_member) }
 }
 
@@ -49,12 +82,21 @@ internal fn Relation.item_list(self) -> [Item] { @items.value }
 
 // Returns the positions of the items that the member isn't paired with.
 internal fn Relation.runs_for(self, member: Int) -> List<Run> {
+  claim are_runs(result, @item_list().size)
+  claim every position in 0..@item_list().size {
+    is_open(result, position) == @is_absent(member, position)
+  }
+
   @runs_by_member.value.get(member) else open_runs([], @items.value.size)
 }
 
 fn check_items(items: [Item]) fails BadData {
+  claim succeeds == are_usable(items)
+
   var total = 0
-  for item in items {
+  for done, item in items {
+    invariant total == items[..done].sum(each => each.weight) and are_usable(items[..done])
+
     if item.weight < 0 { fail :negative_weight(item.id) }
     total = total.checked_add(item.weight) else fail :weights_too_large
 
@@ -66,8 +108,13 @@ fn check_items(items: [Item]) fails BadData {
 }
 
 fn positions_by_id(items: [Item]) -> Map<Int, Size> fails BadData {
+  claim succeeds == have_distinct_ids(items)
+  claim if succeeds { is_index_of(result, items) }
+
   var positions = Map<Int, Size>()
   for position, item in items {
+    invariant is_index_of(positions, items[..position])
+
     if positions.has(item.id) { fail :repeated_item(item.id) }
     positions[item.id] = position
   }
@@ -75,11 +122,85 @@ fn positions_by_id(items: [Item]) -> Map<Int, Size> fails BadData {
   positions
 }
 
-fn exclude(edit excluded: Map<Int, List<Size>>, pairs: [Pair], positions: Map<Int, Size>)
-    fails BadData {
-  for pair in pairs {
+fn exclude(
+  edit excluded: Map<Int, List<Size>>,
+  pairs: [Pair],
+  positions: Map<Int, Size>,
+  items: ProofOnly<List<Item>>,
+) fails BadData {
+  proved require is_index_of(positions, items) and are_below(excluded, items.size)
+  claim succeeds == are_listed(pairs, items)
+  claim are_below(excluded, items.size)
+  claim if succeeds { has_gained(excluded, old excluded, pairs, items) }
+
+  for done, pair in pairs {
+    invariant are_below(excluded, items.size) and are_listed(pairs[..done], items)
+    invariant has_gained(excluded, old excluded, pairs[..done], items)
+
     // If the pairs and the items were numbered differently, real links would be drawn as absent.
     position = positions.get(pair.item) else fail :unknown_item(pair.item)
     excluded.get_or_insert(pair.member, []).push(position)
+  }
+}
+
+// The claims above are written in these terms.
+
+// The member isn't paired with the item at this position.
+pub spec fn Relation.is_absent(self, member: Int, position: Int) -> Bool {
+  if @runs_by_member.value.get(member) is some(runs) { is_open(runs, position) } else { true }
+}
+
+pub spec fn is_among(pairs: [Pair], member: Int, id: Int) -> Bool {
+  any pair in pairs { pair.member == member and pair.item == id }
+}
+
+pub spec fn are_usable(items: [Item]) -> Bool {
+  items.sum(item => item.weight) <= Int.max_value() and every item in items {
+    item.weight >= 0
+      and not (item.first_day is some(first) and item.last_day is some(last) and last < first)
+  }
+}
+
+pub spec fn have_distinct_ids(items: [Item]) -> Bool {
+  every later in 0..items.size {
+    every earlier in 0..later { items[earlier].id != items[later].id }
+  }
+}
+
+pub spec fn are_listed(pairs: [Pair], items: [Item]) -> Bool {
+  every pair in pairs {
+    any item in items { item.id == pair.item }
+  }
+}
+
+spec fn is_index_of(positions: Map<Int, Size>, items: [Item]) -> Bool {
+  (every id, position in positions { position < items.size and items[position].id == id })
+    and every position, item in items {
+      positions.get(item.id) is some(found) and found == position
+    }
+}
+
+spec fn is_excluded(excluded: Map<Int, List<Size>>, member: Int, position: Int) -> Bool {
+  excluded.get(member) is some(linked) and any each in linked { each == position }
+}
+
+spec fn are_below(excluded: Map<Int, List<Size>>, size: Int) -> Bool {
+  every _, linked in excluded {
+    every position in linked { position < size }
+  }
+}
+
+// `after` excludes these pairs, all that `before` did, and nothing else.
+spec fn has_gained(
+  after: Map<Int, List<Size>>,
+  before: Map<Int, List<Size>>,
+  pairs: [Pair],
+  items: [Item],
+) -> Bool {
+  every member: Int {
+    every position, item in items {
+      is_excluded(after, member, position)
+        == (is_excluded(before, member, position) or is_among(pairs, member, item.id))
+    }
   }
 }
