@@ -6,12 +6,30 @@
 pub type Rope = span(Span) | fork(Fork)
 
 type Span { first: Int, size: Int }
+  claim @size >= 0
+
 type Fork { size: Int, height: Int, left: Rope, right: Rope }
+  claim @size == @left.numbers().size + @right.numbers().size
+
+// The list that a rope stands for.
+pub spec fn Rope.numbers(self) -> [Int] {
+  match self {
+    :span(span) => range_list(span.first, span.first + span.size)
+    :fork(fork) => fork.left.numbers() + fork.right.numbers()
+  }
+}
 
 // Returns the numbers from 0 to size - 1.
-pub fn Rope.new(size: Int) -> Rope { :span(Span { first: 0, size }) }
+pub fn Rope.new(size: Int) -> Rope {
+  proved require size >= 0
+  claim result.numbers() == range_list(0, size)
+
+  :span(Span { first: 0, size })
+}
 
 pub fn Rope.size(self) -> Int {
+  claim result == @numbers().size
+
   match self {
     :span(span) => span.size
     :fork(fork) => fork.size
@@ -19,6 +37,9 @@ pub fn Rope.size(self) -> Int {
 }
 
 pub fn Rope.at(self, index: Int) -> Int {
+  proved require 0 <= index < @numbers().size
+  claim result == @numbers()[index]
+
   match self {
     :span(span) => span.first + index
     :fork(fork) if index < fork.left.size() => fork.left.at(index)
@@ -28,6 +49,9 @@ pub fn Rope.at(self, index: Int) -> Int {
 
 // Cuts out the numbers at the indexes from start up to but not including end.
 pub fn Rope.without(take self, start: Int, end: Int) -> Rope {
+  proved require 0 <= start <= end <= @numbers().size
+  claim result.numbers() == (old self).numbers()[..start] + (old self).numbers()[end..]
+
   if start == end { return self }
 
   match take self {
@@ -54,12 +78,16 @@ fn Rope.height(self) -> Int {
 }
 
 fn joined(take left: Rope, take right: Rope) -> Rope {
+  claim result.numbers() == (old left).numbers() + (old right).numbers()
+
   size = left.size() + right.size()
   :fork(Fork { size, height: max(left.height(), right.height()) + 1, left, right })
 }
 
 // Joins two ropes whose heights differ by at most 2, and rotates them to differ by at most 1.
 fn balanced(take left: Rope, take right: Rope) -> Rope {
+  claim result.numbers() == (old left).numbers() + (old right).numbers()
+
   if left.height() > right.height() + 1 {
     (outer, inner) = halves(left)
     if outer.height() >= inner.height() { return joined(outer, joined(inner, right)) }
@@ -76,6 +104,8 @@ fn balanced(take left: Rope, take right: Rope) -> Rope {
 }
 
 fn halves(take rope: Rope) -> (Rope, Rope) {
+  claim result.0.numbers() + result.1.numbers() == (old rope).numbers()
+
   :fork(fork) = take rope else panic("a rope that's taller than another is a fork")
   Fork { left, right, .. } = take fork
   (left, right)
