@@ -36,6 +36,11 @@ DayNeeded is Shown {
 
 // Returns how many tickets the item gets, which is 0 if it can't be drawn.
 internal fn Rules.tickets_for(self, item: Item) -> Int fails DayNeeded {
+  claim fails == @lack_day_for(item)
+  claim if succeeds {
+    result == if @admit(item) { @weight_of(item) } else { 0 }
+  }
+
   if @kinds is some(kinds) and not kinds.has(item.kind) { return 0 }
 
   if item.first_day is not none or item.last_day is not none {
@@ -48,4 +53,25 @@ internal fn Rules.tickets_for(self, item: Item) -> Int fails DayNeeded {
     :uniform => 1
     :popularity => item.weight
   }
+}
+
+// The claims are written in these terms.
+
+pub spec fn Rules.allow_type_of(self, item: Item) -> Bool {
+  if @kinds is some(kinds) { kinds.has(item.kind) } else { true }
+}
+
+pub spec fn Rules.lack_day_for(self, item: Item) -> Bool {
+  @day is none and @allow_type_of(item) and not (item.first_day is none and item.last_day is none)
+}
+
+// The item's type is allowed, and it's sure to be available.
+pub spec fn Rules.admit(self, item: Item) -> Bool {
+  @allow_type_of(item)
+    and (if item.first_day is some(first) { @day is some(day) and first <= day } else { true })
+    and (if item.last_day is some(last) { @day is some(day) and day <= last } else { true })
+}
+
+pub spec fn Rules.weight_of(self, item: Item) -> Int {
+  if @weighting is :popularity { item.weight } else { 1 }
 }

@@ -1,14 +1,11 @@
 // Draws absent pairs.
-//
-// A random ticket is traced back through two subtractions to the item that holds it: first that of
-// the request's earlier draws, and then that of the member's exclusions. So it can't miss.
 
 import ./bits { StuckBits, random_ticket }
 import ./items { DayNeeded, Rules }
 import ./relation { Pair, Relation }
 import ./remainder { Remainder }
-import ./rope { Rope }
-import ./totals { Holder, Totals }
+import ./totals { Totals }
+import ./urn { Urn }
 
 pub type Count = Int where it >= 0
 
@@ -60,21 +57,13 @@ fn Pool.remainder_for(self, member: Int) -> Remainder {
 
 fn Pool.sample<E>(self, request: Request, remainder: Remainder, bits: fn() -> u64 fails E) -> Sample
     fails E | StuckBits {
-  var undrawn = Rope.new(remainder.total()), draws = List<Draw>()
-  while draws.size < request.count and undrawn.size() > 0 {
-    total = undrawn.size()
-    winner = take_winner(edit undrawn, remainder, @totals, random_ticket(total, bits))
+  var urn = Urn.new(@totals, remainder), draws = List<Draw>()
+  while draws.size < request.count and urn.total() > 0 {
+    total = urn.total()
+    winner = urn.take_winner(random_ticket(total, bits))
     pair = Pair { member: request.member, item: @relation.item_list()[winner.position].id }
     draws.push(Draw { pair, chance: Chance { weight: winner.weight, total } })
   }
 
   Sample { member: request.member, shortfall: request.count - draws.size, draws }
-}
-
-// Finds who holds one of the undrawn tickets, and takes all of that holder's tickets out.
-fn take_winner(edit undrawn: Rope, remainder: Remainder, totals: Totals, ticket: Int) -> Holder {
-  winner = totals.holder(remainder.original(undrawn.at(ticket)))
-  first = ticket - winner.offset
-  undrawn = undrawn.without(first, first + winner.weight)
-  winner
 }
