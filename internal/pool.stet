@@ -1,8 +1,8 @@
 // Draws absent pairs.
 
 import ./bits { StuckBits, random_ticket }
-import ./items { DayNeeded, Rules }
-import ./relation { Pair, Relation }
+import ./items { DayNeeded, Item, Rules }
+import ./relation { Pair, Relation, have_distinct_ids }
 import ./remainder { Remainder }
 import ./totals { Totals }
 import ./urn { Urn }
@@ -30,9 +30,27 @@ pub data Sample { member: Int, draws: List<Draw>, shortfall: Count }
 
 // A relation's items as one set of rules weighs them. Drawing doesn't change a pool.
 pub type Pool { relation: Relation, totals: Totals }
+  claim @totals.weights.size == @relation.item_list().size
 
 // Takes time in proportion to the number of items, so keep the pool for as long as its rules apply.
 pub fn Pool.new(relation: Relation, rules: Rules) -> Pool fails DayNeeded {
+  spec items = relation.item_list()
+
+  claim fails == any item in items { rules.lack_day_for(item) }
+  claim if succeeds { result.items() == items }
+  claim if succeeds {
+    every member: Int {
+      every position, item in items {
+        result.weights_for(member)[position]
+          == if relation.is_absent(member, position) and rules.admit(item) {
+            rules.weight_of(item)
+          } else {
+            0
+          }
+      }
+    }
+  }
+
   weights = relation.item_list().map(item => rules.tickets_for(item))
   Pool { relation, totals: Totals.new(weights) }
 }
@@ -41,9 +59,16 @@ pub fn Pool.new(relation: Relation, rules: Rules) -> Pool fails DayNeeded {
 // same member may get the same pair. Each call of `bits` has to return 64 fresh random bits.
 pub fn Pool.draw<E>(self, requests: [Request], bits: fn() -> u64 fails E) -> List<Sample>
     fails E | StuckBits {
+  claim if succeeds {
+    result.size == requests.size and @are_right(result, requests)
+  }
+
   // A member with many links tends to have many requests, so its exclusions are subtracted once.
   var remainders = Map<Int, Remainder>(), samples = List<Sample>()
-  for request in requests {
+  for done, request in requests {
+    invariant samples.size == done and @are_right(samples, requests)
+    invariant every member, cached in remainders { @is_remainder_for(cached, member) }
+
     remainder = remainders.get_or_insert_by(request.member, () => @remainder_for(request.member))
     samples.push(@sample(request, remainder, bits))
   }
@@ -52,13 +77,30 @@ pub fn Pool.draw<E>(self, requests: [Request], bits: fn() -> u64 fails E) -> Lis
 }
 
 fn Pool.remainder_for(self, member: Int) -> Remainder {
+  claim @is_remainder_for(result, member)
+
   Remainder.new(@totals, @relation.runs_for(member))
 }
 
 fn Pool.sample<E>(self, request: Request, remainder: Remainder, bits: fn() -> u64 fails E) -> Sample
     fails E | StuckBits {
+  proved require @is_remainder_for(remainder, request.member)
+  claim if succeeds { is_right(result, request, @items(), remainder.kept) }
+
+  spec items = @items()
+  spec weights = remainder.kept
   var urn = Urn.new(@totals, remainder), draws = List<Draw>()
   while draws.size < request.count and urn.total() > 0 {
+    invariant urn.weights.size == weights.size and draws.size <= request.count
+    invariant are_exact(draws, request.member, items, weights) and are_distinct(draws)
+    invariant urn.weights.sum() == weights.sum() - draws.sum(draw => draw.chance.weight)
+    invariant candidate_count(urn.weights) == candidate_count(weights) - draws.size
+    invariant every position, weight in urn.weights {
+      weight == 0
+        or (weight == weights[position]
+          and every draw in draws { draw.pair.item != items[position].id })
+    }
+
     total = urn.total()
     winner = urn.take_winner(random_ticket(total, bits))
     pair = Pair { member: request.member, item: @relation.item_list()[winner.position].id }
@@ -66,4 +108,56 @@ fn Pool.sample<E>(self, request: Request, remainder: Remainder, bits: fn() -> u6
   }
 
   Sample { member: request.member, shortfall: request.count - draws.size, draws }
+}
+
+// The claims above are written in these terms.
+
+pub spec fn Pool.items(self) -> [Item] { @relation.item_list() }
+
+// Each item's weight as a candidate for this member, which is 0 if it isn't one.
+pub spec fn Pool.weights_for(self, member: Int) -> [Int] {
+  range_list(0, @totals.weights.size).map(position => if @relation.is_absent(member, position) {
+    @totals.weights[position]
+  } else {
+    0
+  })
+}
+
+spec fn Pool.is_remainder_for(self, remainder: Remainder, member: Int) -> Bool {
+  remainder.all == @totals.weights and remainder.kept == @weights_for(member)
+}
+
+pub spec fn Pool.are_right(self, samples: [Sample], requests: [Request]) -> Bool {
+  samples.size <= requests.size and every index, sample in samples {
+    is_right(sample, requests[index], @items(), @weights_for(requests[index].member))
+  }
+}
+
+// The sample has as many different candidates as it can, and reports the rest as its shortfall.
+pub spec fn is_right(sample: Sample, request: Request, items: [Item], weights: [Int]) -> Bool {
+  sample.member == request.member
+    and sample.draws.size == min(request.count, candidate_count(weights))
+    and sample.shortfall == request.count - sample.draws.size
+    and are_distinct(sample.draws)
+    and are_exact(sample.draws, request.member, items, weights)
+}
+
+pub spec fn candidate_count(weights: [Int]) -> Int { weights.count(weight => weight > 0) }
+
+pub spec fn are_distinct(draws: [Draw]) -> Bool {
+  every later in 0..draws.size {
+    every earlier in 0..later { draws[earlier].pair.item != draws[later].pair.item }
+  }
+}
+
+// Each draw is a candidate, and its chance is its weight over what the earlier draws left.
+pub spec fn are_exact(draws: [Draw], member: Int, items: [Item], weights: [Int]) -> Bool {
+  items.size == weights.size and every turn, draw in draws {
+    draw.pair.member == member
+      and 0 < draw.chance.weight <= draw.chance.total
+      and draw.chance.total == weights.sum() - draws[..turn].sum(earlier => earlier.chance.weight)
+      and any position, item in items {
+        item.id == draw.pair.item and weights[position] == draw.chance.weight
+      }
+  }
 }

@@ -1,0 +1,68 @@
+// The package's rules from end to end, in terms of what the user supplied. This file is only here
+// for its proofs, and users can't import it.
+
+import ./absent { Item, Pair, Pool, Relation, Request, Rules, Sample }
+import ./internal/pool { is_right }
+import ./internal/relation { is_among }
+
+pub data OutOfBits {}
+
+// Makes the three calls as a user would, with any words at all as the random bits.
+pub fn draw_from(
+  items: [Item],
+  known: [Pair],
+  held_out: [Pair],
+  rules: Rules,
+  requests: [Request],
+  take words: List<u64>,
+) -> List<Sample> {
+  // Each request gets as many different candidates as it can, with their exact chances.
+  claim if succeeds {
+    result.size == requests.size and every index, sample in result {
+      is_right(
+        sample,
+        requests[index],
+        items,
+        weights_for(requests[index].member, items, known, held_out, rules),
+      )
+    }
+  }
+
+  // The harm that must never happen, stated without the terms that the other claims use.
+  claim if succeeds {
+    every sample in result {
+      every draw in sample.draws {
+        not known.has(draw.pair) and not held_out.has(draw.pair) and every item in items {
+          if item.id == draw.pair.item { not is_forbidden(item, rules) }
+        }
+      }
+    }
+  }
+
+  pool = Pool.new(Relation.new(items, known, held_out), rules)
+  prove every member: Int {
+    pool.weights_for(member) == weights_for(member, items, known, held_out, rules)
+  }
+
+  pool.draw(requests, () => words.pop() else fail OutOfBits {})
+}
+
+// Each item's weight as a candidate for this member, which is 0 if it isn't one.
+spec fn weights_for(
+  member: Int,
+  items: [Item],
+  known: [Pair],
+  held_out: [Pair],
+  rules: Rules,
+) -> [Int] {
+  items.map(item => {
+    is_paired = is_among(known, member, item.id) or is_among(held_out, member, item.id)
+    if rules.admit(item) and not is_paired { rules.weight_of(item) } else { 0 }
+  })
+}
+
+spec fn is_forbidden(item: Item, rules: Rules) -> Bool {
+  if rules.kinds is some(kinds) and not kinds.has(item.kind) { return true }
+  day = rules.day else return item.first_day is not none or item.last_day is not none
+  day < (item.first_day else day) or (item.last_day else day) < day
+}
