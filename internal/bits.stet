@@ -17,6 +17,9 @@ StuckBits is Shown {
 pub fn random_ticket<E>(total: Int, bits: fn() -> u64 fails E) -> Int fails E | StuckBits {
   require total > 0
   claim if succeeds { 0 <= result < total }
+  claim if succeeds {
+    last ticket_of(_, among) returned usable and usable == some(result) and among == total
+  }
 
   for _ in 0..max_words {
     if ticket_of(bits(), total) is some(ticket) { return ticket }

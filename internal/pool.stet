@@ -87,11 +87,20 @@ fn Pool.sample<E>(self, request: Request, remainder: Remainder, bits: fn() -> u6
   proved require @is_remainder_for(remainder, request.member)
   claim if succeeds { is_right(result, request, @items(), remainder.kept) }
 
+  // Each draw takes one random ticket from among all that are left, and no ticket is thrown away.
+  claim if succeeds { random_ticket.calls.size == result.draws.size }
+  claim before Urn.take_winner(from_urn, ticket) {
+    last random_ticket(among) returned chosen
+      and chosen == ticket
+      and among == from_urn.weights.sum()
+  }
+
   spec items = @items()
   spec weights = remainder.kept
   var urn = Urn.new(@totals, remainder), draws = List<Draw>()
   while draws.size < request.count and urn.total() > 0 {
     invariant urn.weights.size == weights.size and draws.size <= request.count
+    invariant random_ticket.calls.size == draws.size
     invariant are_exact(draws, request.member, items, weights) and are_distinct(draws)
     invariant urn.weights.sum() == weights.sum() - draws.sum(draw => draw.chance.weight)
     invariant candidate_count(urn.weights) == candidate_count(weights) - draws.size
