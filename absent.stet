@@ -8,6 +8,8 @@
 
 pub module
 
+must only panic explicitly
+
 import ./internal/bits
 import ./internal/items
 import ./internal/pool

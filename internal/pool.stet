@@ -52,6 +52,11 @@ pub fn Pool.new(relation: Relation, rules: Rules) -> Pool fails DayNeeded {
   }
 
   weights = relation.item_list().map(item => rules.tickets_for(item))
+  proof sum_le(
+    items,
+    item => if rules.admit(item) { rules.weight_of(item) } else { 0 },
+    item => rules.weight_of(item),
+  )
   Pool { relation, totals: Totals.new(weights) }
 }
 
@@ -112,7 +117,7 @@ fn Pool.sample<E>(self, request: Request, remainder: Remainder, bits: fn() -> u6
 
     total = urn.total()
     winner = urn.take_winner(random_ticket(total, bits))
-    pair = Pair { member: request.member, item: @relation.item_list()[winner.position].id }
+    pair = Pair { member: request.member, item: @relation.id_at(winner.position) }
     draws.push(Draw { pair, chance: Chance { weight: winner.weight, total } })
   }
 

@@ -80,6 +80,12 @@ pub fn Relation.new(take items: List<Item>, known: [Pair], held_out: [Pair] = []
 // An item's position is its index here.
 internal fn Relation.item_list(self) -> [Item] { @items.value }
 
+internal fn Relation.id_at(self, position: Size) -> Int {
+  proved require position < @item_list().size
+
+  @items.value[position].id
+}
+
 // Returns the positions of the items that the member isn't paired with.
 internal fn Relation.runs_for(self, member: Int) -> List<Run> {
   claim are_runs(result, @item_list().size)

@@ -17,6 +17,7 @@ pub type Remainder {
   pub readonly all: ProofOnly<List<Int>>,
   pub readonly kept: ProofOnly<List<Int>>,
 }
+  claim @all.sum() <= Int.max_value()
   claim are_runs(@runs, @all.size) and is_masked(@kept, @all, @runs)
   claim @run_totals.weights.size == @runs.size and @first_tickets.size == @runs.size
   claim every index, run in @runs {
@@ -39,6 +40,8 @@ pub fn Remainder.new(totals: Totals, runs: [Run]) -> Remainder {
     tickets_ascend(all, run.start, run.end)
   }
 
+  proof runs_line_up(kept, all, runs, run_weights, runs.size)
+  prove kept.sum() <= all.sum()
   Remainder {
     run_totals: Totals.new(run_weights),
     first_tickets: runs.map(run => totals.before(run.start)),
@@ -64,6 +67,7 @@ pub fn Remainder.original(self, ticket: Int) -> Int {
   run = @run_totals.holder(ticket)
   proof runs_line_up(@kept, @all, @runs, @run_totals.weights, run.position)
   proof run_is_shifted(@kept, @all, @runs[run.position], ticket)
+  proof tickets_ascend(@all, @runs[run.position].end, @all.size)
   @first_tickets[run.position] + run.offset
 }
 

@@ -6,9 +6,9 @@
 pub type Rope = span(Span) | fork(Fork)
 
 type Span { first: Int, size: Int }
-  claim @size >= 0
+  claim @first >= 0 and @size >= 0 and @first + @size <= Int.max_value()
 
-type Fork { size: Int, height: Int, left: Rope, right: Rope }
+type Fork { size: Int, height: Size, left: Rope, right: Rope }
   claim @size == @left.numbers().size + @right.numbers().size
 
 // The list that a rope stands for.
@@ -70,7 +70,7 @@ pub fn Rope.without(take self, start: Int, end: Int) -> Rope {
   }
 }
 
-fn Rope.height(self) -> Int {
+fn Rope.height(self) -> Size {
   match self {
     :span(_) => 0
     :fork(fork) => fork.height
@@ -78,14 +78,17 @@ fn Rope.height(self) -> Int {
 }
 
 fn joined(take left: Rope, take right: Rope) -> Rope {
+  proved require left.numbers().size + right.numbers().size <= Int.max_value()
   claim result.numbers() == (old left).numbers() + (old right).numbers()
 
   size = left.size() + right.size()
-  :fork(Fork { size, height: max(left.height(), right.height()) + 1, left, right })
+  height = Size.of(max(left.height(), right.height()) + 1) else panic("a rope fits in memory")
+  :fork(Fork { size, height, left, right })
 }
 
 // Joins two ropes whose heights differ by at most 2, and rotates them to differ by at most 1.
 fn balanced(take left: Rope, take right: Rope) -> Rope {
+  proved require left.numbers().size + right.numbers().size <= Int.max_value()
   claim result.numbers() == (old left).numbers() + (old right).numbers()
 
   if left.height() > right.height() + 1 {

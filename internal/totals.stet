@@ -12,7 +12,7 @@ pub type Totals { sums: List<Int>, pub readonly weights: ProofOnly<List<Int>> }
 pub data Holder { position: Size, weight: Int, offset: Int }
 
 pub fn Totals.new(weights: [Int]) -> Totals {
-  proved require are_weights(weights)
+  proved require are_weights(weights) and weights.sum() <= Int.max_value()
   claim result.weights == weights
 
   var sums: List<Int> = [0], sum = 0
