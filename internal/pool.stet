@@ -2,7 +2,7 @@
 
 import ./bits { StuckBits, random_ticket }
 import ./items { DayNeeded, Item, Rules }
-import ./relation { Pair, Relation, have_distinct_ids }
+import ./relation { Pair, Relation }
 import ./remainder { Remainder }
 import ./totals { Totals }
 import ./urn { Urn }

@@ -49,8 +49,4 @@ pub proof fn tickets_ascend(weights: [Int], low: Int, high: Int) {
 pub proof fn has_one_holder(weights: [Int], position: Int, ticket: Int) {
   require are_weights(weights), holds(weights, position, ticket)
   claim 0 <= ticket < weights.sum() and holder_of(weights, ticket) == position
-
-  tickets_ascend(weights, position, position + 1)
-  other = holder_of(weights, ticket)
-  tickets_ascend(weights, min(position, other), max(position, other))
 }

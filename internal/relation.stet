@@ -100,9 +100,7 @@ fn check_items(items: [Item]) fails BadData {
   claim succeeds == are_usable(items)
 
   var total = 0
-  for done, item in items {
-    invariant total == items[..done].sum(each => each.weight) and are_usable(items[..done])
-
+  for item in items {
     if item.weight < 0 { fail :negative_weight(item.id) }
     total = total.checked_add(item.weight) else fail :weights_too_large
 

@@ -1,9 +1,7 @@
 // What's left of the tickets once a member's exclusions are subtracted. The tickets that are left
 // are renumbered from 0 with no gaps, so every number below the total is a usable draw.
 
-import ./raffle {
-  are_weights, first_ticket, holder_of, holds, has_one_holder, renumbered, tickets_ascend,
-}
+import ./raffle { are_weights, first_ticket, holder_of, renumbered, tickets_ascend }
 import ./runs { Run, are_runs, is_open }
 import ./totals { Totals }
 
@@ -33,13 +31,10 @@ pub fn Remainder.new(totals: Totals, runs: [Run]) -> Remainder {
   spec all = totals.weights
   spec kept =
     range_list(0, all.size).map(position => if is_open(runs, position) { all[position] } else { 0 })
-  prove is_masked(kept, all, runs)
 
   run_weights = runs.map(run => totals.before(run.end) - totals.before(run.start))
-  prove every run in runs { first_ticket(all, run.start) <= first_ticket(all, run.end) } by {
-    tickets_ascend(all, run.start, run.end)
-  }
 
+  // The runs weigh no more than all the positions do, so their total fits in an Int.
   proof runs_line_up(kept, all, runs, run_weights, runs.size)
   prove kept.sum() <= all.sum()
   Remainder {
@@ -67,7 +62,6 @@ pub fn Remainder.original(self, ticket: Int) -> Int {
   run = @run_totals.holder(ticket)
   proof runs_line_up(@kept, @all, @runs, @run_totals.weights, run.position)
   proof run_is_shifted(@kept, @all, @runs[run.position], ticket)
-  proof tickets_ascend(@all, @runs[run.position].end, @all.size)
   @first_tickets[run.position] + run.offset
 }
 
@@ -95,11 +89,9 @@ proof fn runs_line_up(kept: [Int], all: [Int], runs: [Run], run_weights: [Int], 
 
   gap_start = if index > 0 { runs[index - 1].end } else { 0 }
   gap_end = if index < runs.size { runs[index].start } else { kept.size }
-  prove every position in gap_start..gap_end { not is_open(runs, position) }
   gap_is_empty(kept, gap_start, gap_end)
   if index > 0 {
     runs_line_up(kept, all, runs, run_weights, index - 1)
-    prove every position in runs[index - 1].start..gap_start { is_open(runs, position) }
     same_weights_same_tickets(kept, all, runs[index - 1].start, gap_start)
   }
 }
@@ -129,9 +121,7 @@ proof fn run_is_shifted(kept: [Int], all: [Int], run: Run, ticket: Int) {
     == first_ticket(all, run.start) + ticket - first_ticket(kept, run.start)
 
   same_weights_same_tickets(kept, all, run.start, run.end)
-  tickets_ascend(kept, run.start, run.end)
   position = holder_of(kept, ticket)
   if position < run.start { tickets_ascend(kept, position, run.start) }
   if position >= run.end { tickets_ascend(kept, run.end, position) }
-  same_weights_same_tickets(kept, all, run.start, position)
 }

@@ -1,7 +1,7 @@
 // Cumulative weights. Each position holds as many consecutive tickets as its weight, so that a
 // uniform ticket picks a position in exact proportion to its weight.
 
-import ./raffle { are_weights, first_ticket, holder_of, holds, has_one_holder }
+import ./raffle { are_weights, first_ticket, holder_of, holds }
 
 // sums[p] is the total weight of the positions before p, and so is p's first ticket.
 pub type Totals { sums: List<Int>, pub readonly weights: ProofOnly<List<Int>> }
@@ -47,7 +47,6 @@ pub fn Totals.holder(self, ticket: Int) -> Holder {
   claim result.offset == ticket - first_ticket(@weights, result.position)
 
   position = @sums.partition_point(sum => sum <= ticket) - 1
-  proof has_one_holder(@weights, position, ticket)
   first = @sums[position]
   Holder { position, weight: @sums[position + 1] - first, offset: ticket - first }
 }

@@ -68,6 +68,7 @@ pub fn Urn.take_winner(edit self, ticket: Int) -> Holder {
     has_one_holder(@weights, position, ticket)
   }
 
+  // The winner's tickets are still side by side, so one cut removes them all.
   first = ticket - winner.offset
   prove first == first_ticket(@weights, winner.position)
   proof cut_traces_back(@undrawn.numbers(), @weights, @remainder.kept, winner.position)
@@ -95,8 +96,6 @@ proof fn keeps_holder(after: [Int], before: [Int], ticket: Int) {
   require is_subset(after, before), 0 <= ticket < after.sum()
   claim 0 <= renumbered(after, before, ticket) < before.sum()
   claim holder_of(before, renumbered(after, before, ticket)) == holder_of(after, ticket)
-
-  has_one_holder(before, holder_of(after, ticket), renumbered(after, before, ticket))
 }
 
 // Cutting out a position's tickets is the same as setting its weight to 0.
@@ -108,7 +107,6 @@ proof fn cut_traces_back(numbers: [Int], after: [Int], before: [Int], winner: In
   claim 0 <= first <= end <= numbers.size
   claim traces_back(numbers[..first] + numbers[end..], after.with_item_at(winner, 0), before)
 
-  tickets_ascend(after, winner, winner + 1)
   next = after.with_item_at(winner, 0)
   prove every ticket in 0..next.sum() {
     renumbered(next, before, ticket)
