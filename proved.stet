@@ -16,6 +16,8 @@ pub fn draw_from(
   requests: [Request],
   take words: List<u64>,
 ) -> List<Sample> {
+  claim terminates
+
   // Each request gets as many different candidates as it can, with their exact chances.
   claim if succeeds {
     result.size == requests.size and every index, sample in result {
