@@ -42,5 +42,18 @@ demo/main.stet also uses types and dates. Build it with `stet build demo/main.st
 
 With a million items and 5.5 million pairs, one core took about 1 s to make the relation, 5 ms to make a pool and 0.5 s for each million draws. Drawing a million for a single request took 2.5 s.
 
-## What's tested
-Pairs, chances, shortfalls and the number of random words used are compared with a plain model. test/scale.stet runs the sizes above.
+## What's proved
+These hold for any data and any random words. proved.stet states the first three from the user's data to the samples.
+- A known or held-out pair is never returned, and nor is an item that's unavailable or of a type that isn't allowed.
+- A request gets as many different items as it asked for, or else all of the member's candidates and the exact shortfall.
+- Each reported chance is the item's weight over the weight of the candidates that were left.
+- Each draw takes one ticket, with no retry, and each candidate that's left wins with exactly as many tickets as its weight. Every ticket comes from the same number of 64-bit words.
+- `Relation.new` fails exactly when the data is bad (NOTES.md says what that means), and `Pool.new` exactly when it needs a day.
+- No index is out of range, no sum of weights overflows, and a batch ends.
+
+Whether the bits are random is up to you.
+
+## What's only tested
+- That the words from `bits` are used in order and unchanged, and that a batch only fails if they fail or are stuck. A plain model that draws slips from a hat has to give the same pairs, chances and shortfalls from the same words.
+- Which reason is given for bad data, and how a chance is printed or turned into a float.
+- Speed, and that the tree of undrawn tickets stays shallow. Two checks of its heights remain at run time. test/scale.stet runs the sizes above.
