@@ -56,4 +56,4 @@ Whether the bits are random is up to you.
 ## What's only tested
 - That the words from `bits` are used in order and unchanged, and that a batch only fails if they fail or are stuck. A plain model that draws slips from a hat has to give the same pairs, chances and shortfalls from the same words.
 - Which reason is given for bad data, and how a chance is printed or turned into a float.
-- Speed, and that the tree of undrawn tickets stays shallow. Two checks of its heights remain at run time. test/scale.stet runs the sizes above.
+- Speed, and that the tree of undrawn tickets stays shallow. Its heights and the depth of its recursion are checked at run time. test/scale.stet runs the sizes above.
