@@ -2,7 +2,8 @@
 // for its proofs, and users can't import it.
 
 import ./absent { Item, Pair, Pool, Relation, Request, Rules, Sample }
-import ./internal/pool { is_right }
+import ./internal/bits { tickets_taken }
+import ./internal/pool { are_winners, draw_count, is_right }
 import ./internal/relation { is_among }
 
 pub data OutOfBits {}
@@ -26,6 +27,19 @@ pub fn draw_from(
         requests[index],
         items,
         weights_for(requests[index].member, items, known, held_out, rules),
+      )
+    }
+  }
+
+  // The draws take one ticket each, in order, and each has the item that its ticket won.
+  claim if succeeds {
+    tickets_taken().size == draw_count(result) and every index, sample in result {
+      are_winners(
+        sample.draws,
+        tickets_taken(),
+        draw_count(result[..index]),
+        items,
+        weights_for(sample.member, items, known, held_out, rules),
       )
     }
   }

@@ -13,16 +13,19 @@ StuckBits is Shown {
   }
 }
 
-// Returns a number from 0 to total - 1, each equally likely.
-pub fn random_ticket<E>(total: Int, bits: fn() -> u64 fails E) -> Int fails E | StuckBits {
+// One of `total` tickets, which are numbered from 0.
+pub data Ticket { number: Int, total: Int }
+
+// Returns one of `total` tickets, each equally likely.
+pub fn random_ticket<E>(total: Int, bits: fn() -> u64 fails E) -> Ticket fails E | StuckBits {
   require total > 0
-  claim if succeeds { 0 <= result < total }
+  claim if succeeds { 0 <= result.number < total and result.total == total }
   claim if succeeds {
-    last ticket_of(_, among) returned usable and usable == some(result) and among == total
+    last ticket_of(_, among) returned usable and usable == some(result.number) and among == total
   }
 
   for _ in 0..max_words {
-    if ticket_of(bits(), total) is some(ticket) { return ticket }
+    if ticket_of(bits(), total) is some(number) { return Ticket { number, total } }
   }
 
   fail StuckBits {}
@@ -38,6 +41,10 @@ pub fn ticket_of(word: u64, total: Int) -> Int? {
   ticket = word % u64(total)
   if word - ticket <= u64.max_value() - u64(total - 1) { Int(ticket) } else { none }
 }
+
+// In a function's claim, these are the tickets that it has taken so far, in order. A failure to get
+// one is listed as none.
+pub spec fn tickets_taken() -> [Ticket?] { random_ticket.calls.map(call => call.result) }
 
 spec fn words_per_ticket(total: Int) -> Int {
   require total > 0

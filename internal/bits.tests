@@ -13,7 +13,7 @@ data OutOfBits {}
 
 test "an unusable word is passed over" {
   var words: List<u64> = [7, u64.max_value()]
-  expect random_ticket(3, () => words.pop() else fail OutOfBits {}) == 1
+  expect random_ticket(3, () => words.pop() else fail OutOfBits {}).number == 1
 }
 
 test "a source that's stuck on an unusable word is reported" {

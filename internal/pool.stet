@@ -1,7 +1,8 @@
 // Draws absent pairs.
 
-import ./bits { StuckBits, random_ticket }
+import ./bits { StuckBits, Ticket, random_ticket, tickets_taken }
 import ./items { DayNeeded, Item, Rules }
+import ./raffle { holds }
 import ./relation { Pair, Relation }
 import ./remainder { Remainder }
 import ./totals { Totals }
@@ -68,10 +69,14 @@ pub fn Pool.draw<E>(self, requests: [Request], bits: fn() -> u64 fails E) -> Lis
     result.size == requests.size and @are_right(result, requests)
   }
 
+  // The draws take one ticket each, in order, and each has the item that its ticket won.
+  claim if succeeds { @were_won_by(result, tickets_taken()) }
+
   // A member with many links tends to have many requests, so its exclusions are subtracted once.
   var remainders = Map<Int, Remainder>(), samples = List<Sample>()
   for done, request in requests {
     invariant samples.size == done and @are_right(samples, requests)
+    invariant @were_won_by(samples, tickets_taken())
     invariant every member, cached in remainders { @is_remainder_for(cached, member) }
 
     remainder = remainders.get_or_insert_by(request.member, () => @remainder_for(request.member))
@@ -96,8 +101,13 @@ fn Pool.sample<E>(self, request: Request, remainder: Remainder, bits: fn() -> u6
   claim if succeeds { random_ticket.calls.size == result.draws.size }
   claim before Urn.take_winner(from_urn, ticket) {
     last random_ticket(among) returned chosen
-      and chosen == ticket
+      and chosen.number == ticket
       and among == from_urn.weights.sum()
+  }
+
+  // The item in each draw is the one that its ticket won.
+  claim if succeeds {
+    are_winners(result.draws, tickets_taken(), 0, @items(), remainder.kept)
   }
 
   spec items = @items()
@@ -109,14 +119,11 @@ fn Pool.sample<E>(self, request: Request, remainder: Remainder, bits: fn() -> u6
     invariant are_exact(draws, request.member, items, weights) and are_distinct(draws)
     invariant urn.weights.sum() == weights.sum() - draws.sum(draw => draw.chance.weight)
     invariant candidate_count(urn.weights) == candidate_count(weights) - draws.size
-    invariant every position, weight in urn.weights {
-      weight == 0
-        or (weight == weights[position]
-          and every draw in draws { draw.pair.item != items[position].id })
-    }
+    invariant urn.weights == weights_after(draws, items, weights)
+    invariant are_winners(draws, tickets_taken(), 0, items, weights)
 
     total = urn.total()
-    winner = urn.take_winner(random_ticket(total, bits))
+    winner = urn.take_winner(random_ticket(total, bits).number)
     pair = Pair { member: request.member, item: @relation.id_at(winner.position) }
     draws.push(Draw { pair, chance: Chance { weight: winner.weight, total } })
   }
@@ -147,6 +154,18 @@ pub spec fn Pool.are_right(self, samples: [Sample], requests: [Request]) -> Bool
   }
 }
 
+internal spec fn Pool.were_won_by(self, samples: [Sample], tickets: [Ticket?]) -> Bool {
+  tickets.size == draw_count(samples) and every index, sample in samples {
+    are_winners(
+      sample.draws,
+      tickets,
+      draw_count(samples[..index]),
+      @items(),
+      @weights_for(sample.member),
+    )
+  }
+}
+
 // The sample has as many different candidates as it can, and reports the rest as its shortfall.
 pub spec fn is_right(sample: Sample, request: Request, items: [Item], weights: [Int]) -> Bool {
   sample.member == request.member
@@ -174,4 +193,46 @@ pub spec fn are_exact(draws: [Draw], member: Int, items: [Item], weights: [Int])
         item.id == draw.pair.item and weights[position] == draw.chance.weight
       }
   }
+}
+
+pub spec fn draw_count(samples: [Sample]) -> Int { samples.sum(sample => sample.draws.size) }
+
+// The draws were decided by the tickets from `start` on, each among what the earlier draws left.
+pub spec fn are_winners(
+  draws: [Draw],
+  tickets: [Ticket?],
+  start: Int,
+  items: [Item],
+  weights: [Int],
+) -> Bool {
+  items.size == weights.size
+    and 0 <= start <= tickets.size - draws.size
+    and every turn, draw in draws {
+      is_winner(
+        draw.pair.item,
+        tickets[start + turn],
+        items,
+        weights_after(draws[..turn], items, weights),
+      )
+    }
+}
+
+// The ticket was one of as many as the weights add up to, and the item with this id alone holds it.
+pub spec fn is_winner(id: Int, taken: Ticket?, items: [Item], weights: [Int]) -> Bool {
+  taken is some(ticket)
+    and ticket.total == weights.sum()
+    and every position, item in items { (item.id == id) == holds(weights, position, ticket.number) }
+}
+
+// The weights that are left once these draws have been made.
+pub spec fn weights_after(draws: [Draw], items: [Item], weights: [Int]) -> [Int] {
+  require items.size == weights.size
+
+  range_list(0, items.size).map(position => {
+    if is_drawn(draws, items[position].id) { 0 } else { weights[position] }
+  })
+}
+
+pub spec fn is_drawn(draws: [Draw], id: Int) -> Bool {
+  any draw in draws { draw.pair.item == id }
 }
