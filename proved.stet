@@ -2,9 +2,9 @@
 // for its proofs, and users can't import it.
 
 import ./absent { Item, Pair, Pool, Relation, Request, Rules, Sample }
-import ./internal/bits { tickets_taken }
+import ./internal/bits { random_ticket, ticket_of, tickets_taken }
 import ./internal/pool { are_winners, draw_count, is_right }
-import ./internal/relation { is_among }
+import ./internal/relation { are_listed, are_usable, have_distinct_ids, is_among }
 
 pub data OutOfBits {}
 
@@ -44,6 +44,20 @@ pub fn draw_from(
     }
   }
 
+  // Each word is tried as a ticket, unchanged and just once, before the next one is asked for.
+  claim before ticket_of(word, _) { last give_word returned given and given == word }
+  claim before give_word { give_word.calls.size == ticket_of.calls.size }
+  claim if succeeds { give_word.calls.size == ticket_of.calls.size }
+
+  // Good data always gets its samples, unless the words run out or are stuck.
+  claim succeeds
+    == (are_usable(items)
+      and have_distinct_ids(items)
+      and are_listed(known, items)
+      and are_listed(held_out, items)
+      and not items.any(item => rules.lack_day_for(item))
+      and random_ticket never failed _)
+
   // The harm that must never happen, stated without the terms that the other claims use.
   claim if succeeds {
     every sample in result {
@@ -60,8 +74,11 @@ pub fn draw_from(
     pool.weights_for(member) == weights_for(member, items, known, held_out, rules)
   }
 
-  pool.draw(requests, () => words.pop() else fail OutOfBits {})
+  pool.draw(requests, () => give_word(edit words))
 }
+
+// The user's source of bits, which has a name so that claims can follow its calls.
+fn give_word(edit words: List<u64>) -> u64 { words.pop() else fail OutOfBits {} }
 
 // Each item's weight as a candidate for this member, which is 0 if it isn't one.
 spec fn weights_for(

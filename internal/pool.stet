@@ -2,7 +2,7 @@
 
 import ./bits { StuckBits, Ticket, random_ticket, tickets_taken }
 import ./items { DayNeeded, Item, Rules }
-import ./raffle { holds }
+import ./raffle { are_weights, holds }
 import ./relation { Pair, Relation }
 import ./remainder { Remainder }
 import ./totals { Totals }
@@ -72,6 +72,9 @@ pub fn Pool.draw<E>(self, requests: [Request], bits: fn() -> u64 fails E) -> Lis
   // The draws take one ticket each, in order, and each has the item that its ticket won.
   claim if succeeds { @were_won_by(result, tickets_taken()) }
 
+  // A batch only fails for want of a ticket, so never because of its exclusions or a shortfall.
+  claim fails == (random_ticket failed _)
+
   // A member with many links tends to have many requests, so its exclusions are subtracted once.
   var remainders = Map<Int, Remainder>(), samples = List<Sample>()
   for done, request in requests {
@@ -128,6 +131,7 @@ fn Pool.sample<E>(self, request: Request, remainder: Remainder, bits: fn() -> u6
     draws.push(Draw { pair, chance: Chance { weight: winner.weight, total } })
   }
 
+  proof candidates_have_tickets(urn.weights)
   Sample { member: request.member, shortfall: request.count - draws.size, draws }
 }
 
@@ -235,4 +239,9 @@ pub spec fn weights_after(draws: [Draw], items: [Item], weights: [Int]) -> [Int]
 
 pub spec fn is_drawn(draws: [Draw], id: Int) -> Bool {
   any draw in draws { draw.pair.item == id }
+}
+
+proof fn candidates_have_tickets(weights: [Int]) {
+  require are_weights(weights)
+  claim candidate_count(weights) <= weights.sum()
 }
