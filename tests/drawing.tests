@@ -1,6 +1,6 @@
 // Examples, written as a user of the package would write them.
 
-import absent { Item, Pair, Pool, Relation, Request, Rules, Sample, Weighting }
+import absent { Item, Pair, Pool, Relation, Request, Rules, Sample, StuckBits, Weighting }
 import random
 import time { Date }
 
@@ -83,6 +83,33 @@ test "a light item is found in one try when a known one has nearly all the weigh
   relation = Relation.new(items, [Pair { member, item: 1 }])
   pool = Pool.new(relation, Rules { weighting: :popularity })
   expect summary(sample_with(pool, 1, [each(0, 12_345, u64.max_value())])) == "2 at 1/1"
+}
+
+// Draws two of three heavy items, twice over, with some unusable words before the third draw.
+fn heavy_batch(unusable_count: Size) -> List<Text> {
+  items = List.filled_by(3, id => Item { id, weight: 3_000_000_000_000_000_000 + id })
+  pool = Pool.new(Relation.new(items, []), Rules { weighting: :popularity })
+
+  var words: List<u64> = [3_000_000_000_000_000_000, 2_999_999_999_999_999_999]
+  words.grow_by(unusable_count, 18_000_000_000_000_000_006)
+  words.extend([18_000_000_000_000_000_005, u64.max_value(), 3_000_000_000_000_000_000])
+  words.reverse()
+
+  requests = List.filled(2, Request { member, count: 2 })
+  samples = pool.draw(requests, () => words.pop() else fail OutOfBits {})
+  expect words.is_empty()
+  samples.map(summary)
+}
+
+test "words are passed over in the middle of a batch, and each draw counts its own" {
+  expect heavy_batch(each(0, 1, 127)) == [
+    "1 at 3000000000000000001/9000000000000000003, 0 at 3000000000000000000/6000000000000000002",
+    "2 at 3000000000000000002/9000000000000000003, 1 at 3000000000000000001/6000000000000000001",
+  ]
+}
+
+test "bits that stick in the middle of a batch are a failure, and not a shortfall" {
+  expect heavy_batch(128) fails StuckBits {}
 }
 
 test "with real random bits, pairs turn up as often as their chances say" {

@@ -1,14 +1,57 @@
 // Compares the package with a slow, plain model that's written from the spec alone. Given the same
 // random words, the two have to return the same pairs, chances and shortfalls.
 
-import absent { Chance, Draw, Item, Pair, Pool, Relation, Request, Rules, Sample, Weighting }
+import absent {
+  Chance, DayNeeded, Draw, Item, Pair, Pool, Relation, Request, Rules, Sample, Weighting,
+}
 import random
 import time { Date }
 
-fn is_candidate(item: Item, member: Int, linked: [Pair], rules: Rules, day: Date) -> Bool {
-  not linked.has(Pair { member, item: item.id })
-    and (rules.kinds?.has(item.kind) else true)
-    and (item.first_day else day) <= day <= (item.last_day else day)
+fn is_allowed(item: Item, rules: Rules) -> Bool { rules.kinds?.has(item.kind) else true }
+
+fn has_dates(item: Item) -> Bool { item.first_day is not none or item.last_day is not none }
+
+fn is_available(item: Item, rules: Rules) -> Bool {
+  day = rules.day else return not has_dates(item)
+  (item.first_day else day) <= day <= (item.last_day else day)
+}
+
+// The hat has a slip for each unit of a candidate's weight, and keeps each one's slips in a bundle.
+data Bundle { item: Int, slips: Int }
+
+fn slip_count(hat: [Bundle]) -> Int { hat.sum(bundle => bundle.slips) }
+
+fn bundle_with(slip: Int, hat: [Bundle]) -> Bundle {
+  var left = slip
+  for bundle in hat {
+    if left < bundle.slips { return bundle }
+    left -= bundle.slips
+  }
+
+  panic("the hat has no such slip")
+}
+
+const word_count = i128(1) << 64
+
+// The words from here up are in the last, incomplete multiple of the total.
+fn first_unusable(total: Int) -> i128 { word_count - word_count % total }
+
+// Makes up the model's words, and keeps them for the package. A random word would almost never hit
+// a light item or the edge of a heavy one, so an awkward source aims at those, and at the edge of
+// the usable words.
+data Source { rng: random.Rng, is_awkward: Bool = false, words: List<u64> = [] }
+
+fn Source.next(edit self, hat: [Bundle]) -> u64 {
+  word = if @is_awkward and @rng.chance(0.7) { @aim_at(hat) } else { @rng.next() }
+  @words.push(word)
+  word
+}
+
+fn Source.aim_at(edit self, hat: [Bundle]) -> u64 {
+  limit = first_unusable(slip_count(hat))
+  first_slip = i128(slip_count(hat[..@rng.below(hat.size)]))
+  edges = [first_slip, limit - slip_count(hat) + first_slip, limit, word_count]
+  u64.wrap(edges[@rng.below(edges.size)] - @rng.below(2))
 }
 
 fn model_sample(
@@ -16,25 +59,26 @@ fn model_sample(
   linked: [Pair],
   rules: Rules,
   request: Request,
-  edit rng: random.Rng,
+  edit source: Source,
 ) -> Sample {
   member = request.member
-  day = rules.day else panic("these tests always give a day")
-
-  // The hat has a slip for each unit of a candidate's weight.
-  var hat = List<Int>(), draws = List<Draw>()
+  var hat = List<Bundle>(), draws = List<Draw>()
   for item in items {
-    if is_candidate(item, member, linked, rules, day) {
-      hat.grow_by(if rules.weighting is :uniform { 1 } else { item.weight }, item.id)
+    slips = if rules.weighting is :uniform { 1 } else { item.weight }
+    is_absent = not linked.has(Pair { member, item: item.id })
+    if is_absent and is_allowed(item, rules) and is_available(item, rules) and slips > 0 {
+      hat.push(Bundle { item: item.id, slips })
     }
   }
 
   while draws.size < request.count and not hat.is_empty() {
-    // With so few slips, the chance of a word that the package would pass over is below 2^-50.
-    item = hat[Int(rng.next() % u64(hat.size))]
-    chance = Chance { weight: hat.count(slip => slip == item), total: hat.size }
-    draws.push(Draw { pair: Pair { member, item }, chance })
-    hat.retain(slip => slip != item)
+    total = slip_count(hat)
+    word = source.next(hat)
+    if word >= first_unusable(total) { continue }
+
+    Bundle { item, slips } = bundle_with(Int(word % u64(total)), hat)
+    draws.push(Draw { pair: Pair { member, item }, chance: Chance { weight: slips, total } })
+    hat.retain(bundle => bundle.item != item)
   }
 
   Sample { member, shortfall: request.count - draws.size, draws }
@@ -46,16 +90,24 @@ fn expect_same_as_model(
   held_out: [Pair],
   rules: Rules,
   requests: [Request],
-  seed: Int,
+  take source: Source,
 ) {
-  var rng = random.new(seed), model_rng = random.new(seed)
-  samples = Pool.new(Relation.new(items, known, held_out), rules).draw(requests, () => rng.next())
-  expected =
-    requests.map(request => model_sample(items, known + held_out, rules, request, edit model_rng))
-  expect samples == expected
+  relation = Relation.new(items, known, held_out)
+  first_dated = items.first_where(item => is_allowed(item, rules) and has_dates(item))
+  if rules.day is none and first_dated is some(dated) {
+    expect Pool.new(relation, rules) fails DayNeeded { item: dated.id }
+    return
+  }
 
-  // The model takes one word for each draw, so the package didn't retry any.
-  expect rng.next() == model_rng.next()
+  expected =
+    requests.map(request => model_sample(items, known + held_out, rules, request, edit source))
+
+  // The package needs exactly the words that the model did, so it didn't retry a draw.
+  var unused = source.words.reversed()
+  samples =
+    Pool.new(relation, rules).draw(requests, () => unused.pop() else panic("a word too many"))
+  expect samples == expected
+  expect unused.is_empty()
 }
 
 // These days straddle the end of a year.
@@ -91,21 +143,88 @@ fn random_pairs(items: [Item], edit rng: random.Rng) -> List<Pair> {
 
 type ItemCount = Int where 0 <= it <= 60
 
+fn random_items(size: ItemCount, edit rng: random.Rng) -> List<Item> {
+  var items = List.filled_by(size, index => random_item(index * 7 - 100, edit rng))
+  rng.shuffle(edit items)
+  items
+}
+
+// Tries these items with random pairs, types and requests, on both kinds of source.
+fn expect_random_batch_agrees(
+  items: [Item],
+  weighting: Weighting,
+  day: Date?,
+  edit rng: random.Rng,
+) {
+  pairs = random_pairs(items, edit rng)
+  split = rng.below(pairs.size + 1)
+  allowed = if rng.chance(0.5) { some(Set.of(kinds.filter(_ => rng.chance(0.7)))) } else { none }
+  rules = Rules { weighting, kinds: allowed, day }
+  requests =
+    List.filled_by(12, _ => Request { member: rng.below(5), count: rng.below(items.size + 3) })
+  for is_awkward in [false, true] {
+    source = Source { rng: random.new(rng.next()), is_awkward }
+    expect_same_as_model(items, pairs[..split], pairs[split..], rules, requests, source)
+  }
+}
+
 test "it agrees with the model on random relations" (
   size: ItemCount,
   weighting: Weighting,
   seed: Int,
 ) {
   var rng = random.new(seed)
-  var items = List.filled_by(size, index => random_item(index * 7 - 100, edit rng))
-  rng.shuffle(edit items)
+  items = random_items(size, edit rng)
+  day = nth_day(rng.below(4))
+  expect_random_batch_agrees(items, weighting, day, edit rng)
+}
 
-  pairs = random_pairs(items, edit rng)
-  split = rng.below(pairs.size + 1)
-  allowed = if rng.chance(0.5) { some(Set.of(kinds.filter(_ => rng.chance(0.7)))) } else { none }
-  rules = Rules { weighting, kinds: allowed, day: nth_day(rng.below(4)) }
-  requests = List.filled_by(12, _ => Request { member: rng.below(5), count: rng.below(size + 3) })
-  expect_same_as_model(items, pairs[..split], pairs[split..], rules, requests, seed)
+// The first is too large for a float to hold. The next two make a third and a quarter of the words
+// unusable.
+const large_totals = [(1 << 53) + 1, 0x5555_5555_5555_5556, (1 << 62) + 1, Int.max_value()]
+
+// Shares out the total among the items, so that some are huge and others tiny.
+fn spread(total: Int, edit items: List<Item>, edit rng: random.Rng) {
+  var left = total
+  for edit item in items[1..] {
+    if rng.chance(0.7) { item.weight = rng.below(left / 2) >> rng.below(8) }
+    left -= item.weight
+  }
+
+  items[0].weight = left
+  rng.shuffle(edit items)
+}
+
+type HeavyItemCount = Int where 1 <= it <= 20
+
+test "it agrees with the model on large weights, where words are passed over" (
+  size: HeavyItemCount,
+  seed: Int,
+) {
+  var rng = random.new(seed)
+  for total in large_totals {
+    var items = random_items(size, edit rng)
+    spread(total, edit items, edit rng)
+    day = nth_day(rng.below(4))
+    expect_random_batch_agrees(items, :popularity, day, edit rng)
+  }
+}
+
+test "it agrees with the model on rules with no day" (
+  size: ItemCount,
+  weighting: Weighting,
+  seed: Int,
+) {
+  var rng = random.new(seed), items = random_items(size, edit rng)
+
+  // The types lose their dates one by one, so a day may be needed at first, and isn't at the end.
+  for kind in kinds {
+    for edit item in items {
+      if item.kind == kind { item = Item { ..item, first_day: none, last_day: none } }
+    }
+
+    expect_random_batch_agrees(items, weighting, none, edit rng)
+  }
 }
 
 test "it agrees with the model on every way to weigh and link four items" {
@@ -117,7 +236,8 @@ test "it agrees with the model on every way to weigh and link four items" {
         .map(item => Pair { member: 0, item: item.id })
       rules = Rules { weighting: :popularity, day: nth_day(0) }
       requests = List.filled_by(6, count => Request { member: 0, count })
-      expect_same_as_model(items, known, [], rules, requests, weights * 16 + links)
+      source = Source { rng: random.new(weights * 16 + links) }
+      expect_same_as_model(items, known, [], rules, requests, source)
     }
   }
 }
