@@ -1,8 +1,15 @@
 fn Rope.list(self) -> List<Int> { List.filled_by(@size(), index => @at(index)) }
 
+// Measures the tree, since a mistake in its stored heights would make any shape look balanced.
+fn Rope.depth(self) -> Int {
+  :fork(fork) = self else return 0
+  1 + max(fork.left.depth(), fork.right.depth())
+}
+
 fn Rope.is_balanced(self) -> Bool {
   :fork(fork) = self else return true
-  (fork.left.height() - fork.right.height()).abs() <= 1
+  @height() == @depth()
+    and (fork.left.height() - fork.right.height()).abs() <= 1
     and fork.left.is_balanced()
     and fork.right.is_balanced()
 }
