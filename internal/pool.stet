@@ -38,6 +38,10 @@ pub fn Pool.new(relation: Relation, rules: Rules) -> Pool fails DayNeeded {
   spec items = relation.item_list()
 
   claim fails == any item in items { rules.lack_day_for(item) }
+  claim if fails needed {
+    any item in items { item.id == needed.item and rules.lack_day_for(item) }
+  }
+
   claim if succeeds { result.items() == items }
   claim if succeeds {
     every member: Int {

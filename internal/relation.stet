@@ -41,6 +41,7 @@ pub fn Relation.new(take items: List<Item>, known: [Pair], held_out: [Pair] = []
       and have_distinct_ids(given)
       and are_listed(known, given)
       and are_listed(held_out, given))
+  claim if fails reason { is_true_of(reason, given, known, held_out) }
   claim if succeeds { result.item_list() == given }
   claim if succeeds {
     every member: Int {
@@ -174,6 +175,25 @@ pub spec fn have_distinct_ids(items: [Item]) -> Bool {
 pub spec fn are_listed(pairs: [Pair], items: [Item]) -> Bool {
   every pair in pairs {
     any item in items { item.id == pair.item }
+  }
+}
+
+// The data really has this fault.
+spec fn is_true_of(reason: BadData, items: [Item], known: [Pair], held_out: [Pair]) -> Bool {
+  match reason {
+    :repeated_item(id) => any later, item in items {
+      item.id == id and any earlier in 0..later { items[earlier].id == id }
+    }
+    :negative_weight(id) => any item in items { item.id == id and item.weight < 0 }
+    :reversed_dates(id) => any item in items {
+      item.id == id
+        and item.first_day is some(first)
+        and item.last_day is some(last)
+        and last < first
+    }
+    :unknown_item(id) => (any pair in known + held_out { pair.item == id })
+      and every item in items { item.id != id }
+    :weights_too_large => items.sum(item => max(item.weight, 0)) > Int.max_value()
   }
 }
 
