@@ -1,6 +1,6 @@
 // Examples, written as a user of the package would write them.
 
-import absent { Item, Pair, Pool, Relation, Request, Rules, Sample, StuckBits, Weighting }
+import absent { Count, Item, Pair, Pool, Relation, Request, Rules, Sample, StuckBits, Weighting }
 import random
 import time { Date }
 
@@ -60,6 +60,8 @@ test "the largest count gets every candidate" {
   samples = shop(:uniform).draw([Request { member, count: Int.max_value() }], () => 0)
   expect samples[0].draws.size == 4 and samples[0].shortfall == Int.max_value() - 4
 }
+
+test "a count can't be negative" { expect Count.of(-1) is none and Count.of(0) == 0 }
 
 test "running out of bits is a failure, and not a shortfall" {
   expect sample_with(shop(:uniform), 2, [0]) fails OutOfBits {}
