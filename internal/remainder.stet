@@ -89,6 +89,8 @@ proof fn runs_line_up(kept: [Int], all: [Int], runs: [Run], run_weights: [Int], 
 
   gap_start = if index > 0 { runs[index - 1].end } else { 0 }
   gap_end = if index < runs.size { runs[index].start } else { kept.size }
+
+  // No tickets are kept between one run and the next.
   gap_is_empty(kept, gap_start, gap_end)
   if index > 0 {
     runs_line_up(kept, all, runs, run_weights, index - 1)
@@ -122,6 +124,10 @@ proof fn run_is_shifted(kept: [Int], all: [Int], run: Run, ticket: Int) {
 
   same_weights_same_tickets(kept, all, run.start, run.end)
   position = holder_of(kept, ticket)
+
+  // The holder can't be before the run, where the tickets are lower.
   if position < run.start { tickets_ascend(kept, position, run.start) }
+
+  // Nor can it be after the run, where they're higher.
   if position >= run.end { tickets_ascend(kept, run.end, position) }
 }

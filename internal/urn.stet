@@ -70,7 +70,6 @@ pub fn Urn.take_winner(edit self, ticket: Int) -> Holder {
 
   // The winner's tickets are still side by side, so one cut removes them all.
   first = ticket - winner.offset
-  prove first == first_ticket(@weights, winner.position)
   proof cut_traces_back(@undrawn.numbers(), @weights, @remainder.kept, winner.position)
   @undrawn = @undrawn.without(first, first + winner.weight)
   @weights = proof_only(@weights.with_item_at(winner.position, 0))
@@ -113,6 +112,8 @@ proof fn cut_traces_back(numbers: [Int], after: [Int], before: [Int], winner: In
       == renumbered(after, before, if ticket < first { ticket } else { ticket + after[winner] })
   } by {
     position = holder_of(next, ticket)
+
+    // The positions after the winner move down by its weight.
     prove first_ticket(next, position)
       == first_ticket(after, position) - if winner < position { after[winner] } else { 0 }
     tickets_ascend(after, min(position, winner), max(position, winner))
