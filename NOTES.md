@@ -20,4 +20,6 @@
 - Types are compared exactly, including case. Allowing a type that no item has isn't an error.
 - The same random words give the same samples. The order of the items and of the requests affects them, and the order of the pairs doesn't.
 - A draw takes one 64-bit word. To avoid bias it takes another if the word is in the last, incomplete multiple of the total weight, which has a chance below total / 2^64. After 128 such words in a row, the batch fails with `StuckBits`.
+- A batch that fails returns no samples, even for the requests that it had finished.
+- `DayNeeded` names the first item of an allowed type that has dates.
 - A negative count is the caller's mistake, and panics where the request is made.

@@ -43,17 +43,29 @@ demo/main.stet also uses types and dates. Build it with `stet build demo/main.st
 With a million items and 5.5 million pairs, one core took about 1 s to make the relation, 5 ms to make a pool and 0.5 s for each million draws. Drawing a million for a single request took 2.5 s.
 
 ## What's proved
-These hold for any data and any random words. proved.stet states the first three from the user's data to the samples.
+These hold for any data and any random words. proved.stet states the first five from the user's data to the samples.
 - A known or held-out pair is never returned, and nor is an item that's unavailable or of a type that isn't allowed.
 - A request gets as many different items as it asked for, or else all of the member's candidates and the exact shortfall.
-- Each reported chance is the item's weight over the weight of the candidates that were left.
-- Each draw takes one ticket, with no retry, and each candidate that's left wins with exactly as many tickets as its weight. Every ticket comes from the same number of 64-bit words.
-- `Relation.new` fails exactly when the data is bad (NOTES.md says what that means), and `Pool.new` exactly when it needs a day.
+- Each draw takes one ticket, with no retry, and returns the item that holds it. Each candidate that's left holds exactly as many tickets as its weight, and there are no others. The reported chance is that weight over their total.
+- The words from `bits` are tried in order and unchanged, and none is dropped or used twice.
+- Good data gets its samples, unless `bits` fails or is stuck, or the rules lack a day that they need.
+- A ticket comes from the first usable word, and every ticket comes from the same number of 64-bit words. The bits are called stuck after exactly 128 unusable words in a row.
+- `Relation.new` fails exactly when the data is bad (NOTES.md says what that means), and `Pool.new` exactly when it needs a day. Each names a fault that's really there.
 - No index is out of range, no sum of weights overflows, and a batch ends.
 
-Whether the bits are random is up to you.
+The proofs stop in two places.
+- They count words and tickets, and don't speak of probability. The reported chances are the real ones if your words are uniform and independent, which is up to you.
+- They take `bits` to be a source that gives any list of words and then fails. They don't cover anything else that your own function does, such as panicking or never returning.
 
 ## What's only tested
-- That the words from `bits` are used in order and unchanged, and that a batch only fails if they fail or are stuck. A plain model that draws slips from a hat has to give the same pairs, chances and shortfalls from the same words.
-- Which reason is given for bad data, and how a chance is printed or turned into a float.
-- Speed, and that the tree of undrawn tickets stays shallow. Its heights and the depth of its recursion are checked at run time. test/scale.stet runs the sizes above.
+- That a failure of `bits` reaches you unchanged.
+- Which item `DayNeeded` names if several have dates, the failures' messages, and how a chance is printed or turned into a float.
+- That the tree of undrawn tickets stays shallow.
+
+A plain model that draws slips from a hat also checks the proved rules from outside. It has to give the same pairs, chances and shortfalls from the same words. Its cases include weights that add up to the largest Int, words that are passed over in the middle of a batch, and rules with no day.
+
+test/scale.stet runs the sizes above and checks the samples. It prints the times, and sets no limit on them.
+
+## What's checked at run time
+- That a request's count isn't negative.
+- The depth of that tree's recursion, that its heights fit, and that it only rotates a branch that has children.
