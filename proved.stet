@@ -2,7 +2,7 @@
 // for its proofs, and users can't import it.
 
 import ./absent { Item, Pair, Pool, Relation, Request, Rules, Sample }
-import ./internal/bits { random_ticket, ticket_of, tickets_taken }
+import ./internal/bits { random_ticket, ticket_of, tickets_taken, words_read }
 import ./internal/pool { are_winners, draw_count, is_right }
 import ./internal/relation { are_listed, are_usable, have_distinct_ids, is_among }
 
@@ -48,6 +48,11 @@ pub fn draw_from(
   claim before ticket_of(word, _) { last give_word returned given and given == word }
   claim before give_word { give_word.calls.size == ticket_of.calls.size }
   claim if succeeds { give_word.calls.size == ticket_of.calls.size }
+
+  // Every word reaches `random_ticket`, which only passes over unusable ones. If other code could
+  // try a word and throw it away, the draws could be biased or retried.
+  claim give_word.calls.size == words_read().size
+  claim never uses bits.read_word except [random_ticket]
 
   // Good data always gets its samples, unless the words run out or are stuck.
   claim succeeds

@@ -25,6 +25,7 @@ pub fn random_ticket<E>(total: Int, bits: fn() -> u64 fails E) -> Ticket fails E
   }
 
   // It reads words until one is usable, and that one gives the ticket.
+  claim if succeeds { every_word_was_tried() }
   claim words_read().size >= 1 and are_unusable(words_read()[..words_read().size - 1], total)
   claim if words_read().last() is some(some(word)) and is_usable(word, total) {
     succeeds and result.number == word % total
@@ -68,6 +69,8 @@ pub spec fn tickets_taken() -> [Ticket?] { random_ticket.calls.map(call => call.
 
 // The same, for the words that it has asked the source for.
 pub spec fn words_read() -> [u64?] { read_word.calls.map(call => call.result) }
+
+pub spec fn every_word_was_tried() -> Bool { ticket_of.calls.size == read_word.calls.size }
 
 spec fn is_usable(word: u64, total: Int) -> Bool {
   require total > 0

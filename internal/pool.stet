@@ -1,6 +1,6 @@
 // Draws absent pairs.
 
-import ./bits { StuckBits, Ticket, random_ticket, tickets_taken }
+import ./bits { StuckBits, Ticket, every_word_was_tried, random_ticket, tickets_taken }
 import ./items { DayNeeded, Item, Rules }
 import ./raffle { are_weights, holds }
 import ./relation { Pair, Relation }
@@ -75,6 +75,7 @@ pub fn Pool.draw<E>(self, requests: [Request], bits: fn() -> u64 fails E) -> Lis
 
   // The draws take one ticket each, in order, and each has the item that its ticket won.
   claim if succeeds { @were_won_by(result, tickets_taken()) }
+  claim if succeeds { every_word_was_tried() }
 
   // A batch only fails for want of a ticket, so never because of its exclusions or a shortfall.
   claim fails == (random_ticket failed _)
@@ -83,7 +84,7 @@ pub fn Pool.draw<E>(self, requests: [Request], bits: fn() -> u64 fails E) -> Lis
   var remainders = Map<Int, Remainder>(), samples = List<Sample>()
   for done, request in requests {
     invariant samples.size == done and @are_right(samples, requests)
-    invariant @were_won_by(samples, tickets_taken())
+    invariant @were_won_by(samples, tickets_taken()) and every_word_was_tried()
     invariant every member, cached in remainders { @is_remainder_for(cached, member) }
 
     remainder = remainders.get_or_insert_by(request.member, () => @remainder_for(request.member))
@@ -105,7 +106,10 @@ fn Pool.sample<E>(self, request: Request, remainder: Remainder, bits: fn() -> u6
   claim if succeeds { is_right(result, request, @items(), remainder.kept) }
 
   // Each draw takes one random ticket from among all that are left, and no ticket is thrown away.
-  claim if succeeds { random_ticket.calls.size == result.draws.size }
+  claim if succeeds {
+    random_ticket.calls.size == result.draws.size and every_word_was_tried()
+  }
+
   claim before Urn.take_winner(from_urn, ticket) {
     last random_ticket(among) returned chosen
       and chosen.number == ticket
@@ -122,7 +126,7 @@ fn Pool.sample<E>(self, request: Request, remainder: Remainder, bits: fn() -> u6
   var urn = Urn.new(@totals, remainder), draws = List<Draw>()
   while draws.size < request.count and urn.total() > 0 {
     invariant urn.weights.size == weights.size and draws.size <= request.count
-    invariant random_ticket.calls.size == draws.size
+    invariant random_ticket.calls.size == draws.size and every_word_was_tried()
     invariant are_exact(draws, request.member, items, weights) and are_distinct(draws)
     invariant urn.weights.sum() == weights.sum() - draws.sum(draw => draw.chance.weight)
     invariant candidate_count(urn.weights) == candidate_count(weights) - draws.size
