@@ -48,7 +48,7 @@ These hold for any data and any random words. proved.stet states the first five 
 - A request gets as many different items as it asked for, or else all of the member's candidates and the exact shortfall.
 - Each draw takes one ticket, with no retry, and returns the item that holds it. Each candidate that's left holds exactly as many tickets as its weight, and there are no others. The reported chance is that weight over their total.
 - The words from `bits` are tried in order and unchanged, and none is dropped or used twice.
-- Good data gets its samples, unless `bits` fails or is stuck, or the rules lack a day that they need.
+- Good data gets its samples, unless `bits` fails or is stuck, or the rules lack a day that they need. If `bits` fails, you get its failure.
 - A ticket comes from the first usable word, and every ticket comes from the same number of 64-bit words. The bits are called stuck after exactly 128 unusable words in a row.
 - `Relation.new` fails exactly when the data is bad (NOTES.md says what that means), and `Pool.new` exactly when it needs a day. Each names a fault that's really there.
 - No index is out of range, no sum of weights overflows, and a batch ends.
@@ -58,7 +58,6 @@ The proofs stop in two places.
 - They take `bits` to be a source that gives any list of words and then fails. They don't cover anything else that your own function does, such as panicking or never returning.
 
 ## What's only tested
-- That a failure of `bits` reaches you unchanged.
 - Which item `DayNeeded` names if several have dates, the failures' messages, and how a chance is printed or turned into a float.
 - That the tree of undrawn tickets stays shallow.
 

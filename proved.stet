@@ -63,6 +63,9 @@ pub fn draw_from(
       and not items.any(item => rules.lack_day_for(item))
       and random_ticket never failed _)
 
+  // If the user's source fails then they get that failure, and they don't get it otherwise.
+  claim (fails OutOfBits) == (give_word failed _)
+
   // The harm that must never happen, stated without the terms that the other claims use.
   claim if succeeds {
     every sample in result {

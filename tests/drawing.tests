@@ -67,6 +67,20 @@ test "running out of bits is a failure, and not a shortfall" {
   expect sample_with(shop(:uniform), 2, [0]) fails OutOfBits {}
 }
 
+data BrokenSource { at_word: Int }
+
+test "the source's own failure reaches the caller, whichever word it fails at" {
+  // The totals are 6, 5 and 6, so the largest word is unusable in all three draws.
+  words = [0, u64.max_value(), 0, u64.max_value(), u64.max_value(), 0]
+  requests = [Request { member, count: 2 }, Request { member, count: 1 }]
+  at_word = each(0..words.size)
+  var unused = words[..at_word].reversed()
+  expect shop(:popularity)
+    .draw(requests, () => unused.pop() else fail BrokenSource { at_word }) fails BrokenSource {
+      at_word,
+    }
+}
+
 test "an unavailable item or one of another type is never drawn" {
   items: List<Item> = [
     Item { id: 1, kind: "film", first_day: Date.of(2027, 1, 8) },
