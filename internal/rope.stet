@@ -10,6 +10,7 @@ type Span { first: Int, size: Int }
 
 type Fork { size: Int, height: Size, left: Rope, right: Rope }
   claim @size == @left.numbers().size + @right.numbers().size
+  claim @height == max(@left.depth(), @right.depth()) + 1 and tilt(@left, @right) <= 1
 
 // The list that a rope stands for.
 pub spec fn Rope.numbers(self) -> [Int] {
@@ -18,6 +19,18 @@ pub spec fn Rope.numbers(self) -> [Int] {
     :fork(fork) => fork.left.numbers() + fork.right.numbers()
   }
 }
+
+// The most forks that a lookup goes through.
+spec fn Rope.depth(self) -> Int {
+  claim result >= 0
+
+  match self {
+    :span(_) => 0
+    :fork(fork) => max(fork.left.depth(), fork.right.depth()) + 1
+  }
+}
+
+spec fn tilt(left: Rope, right: Rope) -> Int { (left.depth() - right.depth()).abs() }
 
 // Returns the numbers from 0 to size - 1.
 pub fn Rope.new(size: Int) -> Rope {
@@ -51,6 +64,7 @@ pub fn Rope.at(self, index: Int) -> Int {
 pub fn Rope.without(take self, start: Int, end: Int) -> Rope {
   proved require 0 <= start <= end <= @numbers().size
   claim result.numbers() == (old self).numbers()[..start] + (old self).numbers()[end..]
+  claim 0 <= result.depth() - (old self).depth() <= 1
 
   if start == end { return self }
 
@@ -71,6 +85,8 @@ pub fn Rope.without(take self, start: Int, end: Int) -> Rope {
 }
 
 fn Rope.height(self) -> Size {
+  claim result == @depth()
+
   match self {
     :span(_) => 0
     :fork(fork) => fork.height
@@ -78,8 +94,10 @@ fn Rope.height(self) -> Size {
 }
 
 fn joined(take left: Rope, take right: Rope) -> Rope {
+  proved require tilt(left, right) <= 1
   proved require left.numbers().size + right.numbers().size <= Int.max_value()
   claim result.numbers() == (old left).numbers() + (old right).numbers()
+  claim result.depth() == max((old left).depth(), (old right).depth()) + 1
 
   size = left.size() + right.size()
   height = Size.of(max(left.height(), right.height()) + 1) else panic("a rope fits in memory")
@@ -88,8 +106,13 @@ fn joined(take left: Rope, take right: Rope) -> Rope {
 
 // Joins two ropes whose heights differ by at most 2, and rotates them to differ by at most 1.
 fn balanced(take left: Rope, take right: Rope) -> Rope {
+  proved require tilt(left, right) <= 2
   proved require left.numbers().size + right.numbers().size <= Int.max_value()
   claim result.numbers() == (old left).numbers() + (old right).numbers()
+
+  // Joining adds a level, which a rotation may take away again.
+  spec growth = result.depth() - max((old left).depth(), (old right).depth())
+  claim growth == 1 or (growth == 0 and tilt(old left, old right) == 2)
 
   if left.height() > right.height() + 1 {
     (outer, inner) = halves(left)
@@ -107,9 +130,10 @@ fn balanced(take left: Rope, take right: Rope) -> Rope {
 }
 
 fn halves(take rope: Rope) -> (Rope, Rope) {
+  proved require rope is :fork(_)
   claim result.0.numbers() + result.1.numbers() == (old rope).numbers()
 
-  :fork(fork) = take rope else panic("a rope that's taller than another is a fork")
+  :fork(fork) = take rope else never
   Fork { left, right, .. } = take fork
   (left, right)
 }

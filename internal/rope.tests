@@ -1,14 +1,19 @@
 fn Rope.list(self) -> List<Int> { List.filled_by(@size(), index => @at(index)) }
 
 // Measures the tree, since a mistake in its stored heights would make any shape look balanced.
-fn Rope.depth(self) -> Int {
+fn Rope.measured_depth(self) -> Int {
   :fork(fork) = self else return 0
-  1 + max(fork.left.depth(), fork.right.depth())
+  1 + max(fork.left.measured_depth(), fork.right.measured_depth())
+}
+
+fn Rope.span_count(self) -> Int {
+  :fork(fork) = self else return 1
+  fork.left.span_count() + fork.right.span_count()
 }
 
 fn Rope.is_balanced(self) -> Bool {
   :fork(fork) = self else return true
-  @height() == @depth()
+  @height() == @measured_depth()
     and (fork.left.height() - fork.right.height()).abs() <= 1
     and fork.left.is_balanced()
     and fork.right.is_balanced()
@@ -46,5 +51,5 @@ test "cuts that come in order don't make it deep" {
     rope = rope.without(start, start + 1)
   }
 
-  expect rope.is_balanced() and rope.height() <= 14
+  expect rope.is_balanced() and rope.height() <= 14 and rope.span_count() <= 1001
 }
