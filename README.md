@@ -50,7 +50,7 @@ These hold for any data and any random words. proved.stet states the first five 
 - The words from `bits` are tried in order and unchanged, and none is dropped or used twice.
 - Good data gets its samples, unless `bits` fails or is stuck, or the rules lack a day that they need. If `bits` fails, you get its failure.
 - A ticket comes from the first usable word, and every ticket comes from the same number of 64-bit words. The bits are called stuck after exactly 128 unusable words in a row.
-- `Relation.new` fails exactly when the data is bad (NOTES.md says what that means), and `Pool.new` exactly when it needs a day. Each names a fault that's really there.
+- `Relation.new` fails exactly when the data is bad (NOTES.md says what that means), and `Pool.new` exactly when it needs a day. Each names a fault that's really there, and `DayNeeded` names the first item that needs the day.
 - The tree of undrawn tickets stays balanced, whatever order the draws come in.
 - No index is out of range, no sum of weights overflows, and a batch ends.
 
@@ -59,7 +59,7 @@ The proofs stop in two places.
 - They take `bits` to be a source that gives any list of words and then fails. They don't cover anything else that your own function does, such as panicking or never returning.
 
 ## What's only tested
-- Which item `DayNeeded` names if several have dates, the failures' messages, and how a chance is printed or turned into a float.
+- The failures' messages, and how a chance is printed or turned into a float.
 - That the tree of undrawn tickets stays small.
 
 A plain model that draws slips from a hat also checks the proved rules from outside. It has to give the same pairs, chances and shortfalls from the same words. Its cases include weights that add up to the largest Int, words that are passed over in the middle of a batch, and rules with no day.

@@ -39,7 +39,7 @@ pub fn Pool.new(relation: Relation, rules: Rules) -> Pool fails DayNeeded {
 
   claim fails == any item in items { rules.lack_day_for(item) }
   claim if fails needed {
-    any item in items { item.id == needed.item and rules.lack_day_for(item) }
+    items.first_where(item => rules.lack_day_for(item)) is some(first) and first.id == needed.item
   }
 
   claim if succeeds { result.items() == items }
