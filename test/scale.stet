@@ -1,5 +1,5 @@
 // Draws from a million items, in the shapes that would stall a simpler sampler. It checks every
-// answer, and prints how long each step took.
+// answer, prints how long each step took, and fails if one of those shapes does stall it.
 
 import absent { Item, Pair, Pool, Relation, Request, Rules, Sample }
 import random
@@ -16,6 +16,10 @@ const striped = -2
 const member_count = 200_000
 const links_each = 20
 const link_step = 30_000
+
+// How many times as long as the ordinary batch another may take. The slowest takes about 4 times as
+// long, and subtracting the exclusions again for each request would take over 100 times.
+const max_slowdown = 30
 
 fn is_linked(pair: Pair) -> Bool {
   if pair.member == hub { return pair.item % 100_000 != 0 }
@@ -60,8 +64,19 @@ fn check(samples: [Sample], requests: [Request], size: Int) {
   }
 }
 
-fn try_batch(title: Str, pool: Pool, requests: [Request], size: Int, bits: fn() -> u64) {
-  check(timed(title, () => pool.draw(requests, bits)), requests, size)
+// Returns how long the draws took.
+fn try_batch(
+  title: Str,
+  pool: Pool,
+  requests: [Request],
+  size: Int,
+  bits: fn() -> u64,
+) -> Duration {
+  start = Clock.monotonic()
+  samples = timed(title, () => pool.draw(requests, bits))
+  took = Clock.monotonic() - start
+  check(samples, requests, size)
+  took
 }
 
 fn main() {
@@ -72,15 +87,19 @@ fn main() {
   pool = timed("make a pool", () => Pool.new(relation, Rules { weighting: :popularity }))
 
   everyone = List.filled_by(member_count, member => Request { member, count: 10 })
-  try_batch("10 for each of 200,000 members", pool, everyone, 10, () => rng.next())
+  ordinary = try_batch("10 for each of 200,000 members", pool, everyone, 10, () => rng.next())
 
   for_hub = List.filled(100_000, Request { member: hub, count: 20 })
-  try_batch("100,000 requests for the hub", pool, for_hub, 10, () => rng.next())
-
   for_striped = List.filled(100_000, Request { member: striped, count: 10 })
-  try_batch("100,000 requests for the striped member", pool, for_striped, 10, () => rng.next())
-
   everything = [Request { member: 0, count: item_count }]
-  try_batch("all of one member's candidates", pool, everything, 999_980, () => rng.next())
-  try_batch("the same, with bits that are all 0", pool, everything, 999_980, () => 0)
+  awkward = [
+    try_batch("100,000 requests for the hub", pool, for_hub, 10, () => rng.next()),
+    try_batch("100,000 requests for the striped member", pool, for_striped, 10, () => rng.next()),
+    try_batch("all of one member's candidates", pool, everything, 999_980, () => rng.next()),
+    try_batch("the same, with bits that are all 0", pool, everything, 999_980, () => 0),
+  ]
+
+  if awkward.any(took => took > ordinary * max_slowdown) {
+    panic("a batch took far longer than the ordinary one")
+  }
 }
