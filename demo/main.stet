@@ -4,6 +4,11 @@ import absent { Item, Pair, Pool, Relation, Request, Rules }
 import random
 import time { Date }
 
+// `Date.parse` returns none for a mistyped date, which an Item would take to mean "no limit".
+fn date(text: Str) -> Date { Date.parse(text) else fail BadDate { text } }
+
+data BadDate { text: Text }
+
 fn main() {
   items: List<Item> = [
     Item { id: 1, kind: "film", weight: 900 },
@@ -11,7 +16,7 @@ fn main() {
     Item { id: 3, kind: "film", weight: 250 },
     Item { id: 4, kind: "film", weight: 40 },
     Item { id: 5, kind: "film", weight: 10 },
-    Item { id: 6, kind: "film", weight: 700, first_day: Date.of(2027, 6, 1) },  // It isn't out yet.
+    Item { id: 6, kind: "film", weight: 700, first_day: date("2027-06-01") },  // It isn't out yet.
     Item { id: 7, kind: "series", weight: 800 },
   ]
 
@@ -22,7 +27,7 @@ fn main() {
   held_out = [Pair { member: 101, item: 3 }, Pair { member: 102, item: 4 }]
 
   relation = Relation.new(items, known, held_out)
-  rules = Rules { weighting: :popularity, kinds: Set.of(["film"]), day: Date.of(2027, 1, 7) }
+  rules = Rules { weighting: :popularity, kinds: Set.of(["film"]), day: date("2027-01-07") }
   pool = Pool.new(relation, rules)
 
   // The same seed always gives the same pairs.

@@ -18,3 +18,8 @@ test "the demo prints its samples" {
   expect code == 0
   expect stdout.out.utf8_lossy() == "{expected}\n"
 }
+
+test "a mistyped date is refused, and doesn't make its item always available" {
+  text = each("2027-06-31", "01/06/2027", "")
+  expect date(text) fails BadDate { text }
+}

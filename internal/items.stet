@@ -8,7 +8,8 @@ pub data Item {
   weight: Int = 1,
   // The item's type, such as "book".
   kind: Text = "",
-  // The item is available on both of these days and between them. None means no limit.
+  // The item is available on both of these days and between them. None means no limit, so unwrap
+  // the result of `Date.of` or `Date.parse` first, or a mistyped date will lift the limit.
   first_day: Date? = none,
   last_day: Date? = none,
 }
