@@ -65,7 +65,7 @@ The proofs stop in two places.
 
 A plain model that draws slips from a hat also checks the proved rules from outside. It has to give the same pairs, chances and shortfalls from the same words. Its cases include weights that add up to the largest Int, words that are passed over in the middle of a batch, and rules with no day.
 
-test/scale.stet runs the sizes above and checks the samples. It prints the times, and fails if a batch for a heavily linked member, or one very large request, takes 30 times as long as an ordinary batch. It sets no limit in seconds, since those depend on the machine.
+test/scale.stet runs the sizes above and checks the samples. It prints the times, and fails if a batch for a heavily linked member, or one very large request, takes 30 times as long as an ordinary batch. It sets no limit in seconds, since those depend on the machine. It also checks that threads which share a pool get what each would get alone.
 
 ## What's checked at run time
 - That a request's count isn't negative.

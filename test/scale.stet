@@ -2,6 +2,7 @@
 // answer, prints how long each step took, and fails if one of those shapes does stall it.
 
 import absent { Item, Pair, Pool, Relation, Request, Rules, Sample }
+import parallel
 import random
 
 const item_count = 1_000_000
@@ -79,6 +80,20 @@ fn try_batch(
   took
 }
 
+fn seeded_batch(pool: Pool, requests: [Request], seed: Int) -> List<Sample> {
+  var rng = random.new(seed)
+  pool.draw(requests, () => rng.next())
+}
+
+// This isn't in a .tests file because parallel loops only get one thread there.
+fn check_sharing(pool: Pool, requests: [Request]) {
+  together = parallel.filled_by(32, seed => seeded_batch(pool, requests, seed))
+  alone = List.filled_by(32, seed => seeded_batch(pool, requests, seed))
+  if together != alone {
+    panic("threads that share a pool changed each other's samples")
+  }
+}
+
 fn main() {
   var rng = random.new(1), known = known_pairs()
   rng.shuffle(edit known)
@@ -88,6 +103,7 @@ fn main() {
 
   everyone = List.filled_by(member_count, member => Request { member, count: 10 })
   ordinary = try_batch("10 for each of 200,000 members", pool, everyone, 10, () => rng.next())
+  check_sharing(pool, everyone[..1000])
 
   for_hub = List.filled(100_000, Request { member: hub, count: 20 })
   for_striped = List.filled(100_000, Request { member: striped, count: 10 })

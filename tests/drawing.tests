@@ -140,3 +140,12 @@ test "with real random bits, pairs turn up as often as their chances say" {
   expect (wins[10] - 1000).abs() < 120 and (wins[12] - 2000).abs() < 120
   expect (wins[15] - 3000).abs() < 120
 }
+
+test "any Int can be an id" {
+  ids = [Int.max_value(), -1, Int.min_value(), 0]
+  relation = Relation.new(ids.map(id => Item { id }), ids.map(id => Pair { member: id, item: id }))
+  requests = ids.map(id => Request { member: id, count: 4 })
+  for index, sample in Pool.new(relation, Rules { weighting: :uniform }).draw(requests, () => 0) {
+    expect sample.draws.map(draw => draw.pair.item) == ids.filter(id => id != ids[index])
+  }
+}
