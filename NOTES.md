@@ -1,10 +1,13 @@
 # Notes
 
 ## Open questions
+- **Should an item's dates stop being optionals?** A date that failed to parse is none, and so is "no limit". A caller who writes `first_day: Date.parse(text)` can therefore get an unavailable item with no error. The docs warn of it. A type of its own for a limit would stop that line from compiling, but would break callers who give dates.
 - **Can one request return an item twice?** The spec says that too few candidates mean a shortfall and never padding, so it can't. Separate requests are independent, even for one member, so requests for one pair each give draws with replacement.
 - **What is a pair's "exact chance" when earlier draws have removed items?** It's taken to be the chance of that draw, given the request's earlier ones. It isn't the chance of being somewhere in the sample.
 - **Do the date and the allowed types belong to a member or to a batch?** They're taken to belong to a batch. Members that need different ones go in different batches.
 - **Does a known pair have a date?** The spec only gives dates for availability, so a known or held-out pair is excluded on every date.
+- **Is a relation ever undirected?** The spec speaks of members and items, so it's taken not to be. If (1, 2) is known, (2, 1) and (2, 2) can still be drawn unless they're listed too. An option could exclude them for the user.
+- **May a pair name an item that isn't listed?** It's refused, since that usually means that the ids were mixed up. So a user who drops items has to drop their pairs too. The alternative is to ignore such pairs.
 
 ## Rules that must always hold
 1. I never get a pair that I listed as known or held out.

@@ -39,6 +39,7 @@ demo/main.stet also uses types and dates. Build it with `stet build demo/main.st
 - **Weights** are whole numbers whose sum fits in an Int. Scale and round others, such as a count to the power 0.75. An item of weight 0 is only a candidate in uniform draws.
 - **Dates** include both ends. If an allowed item has any, the rules need a day.
 - **Unwrap a date before you put it in an `Item`,** as the demo does. `Date.of` and `Date.parse` return none for a date such as June 31. An `Item` takes none to mean no limit, so it could be drawn before it's out.
+- **All 64 bits of a word have to be random.** The package can't check that. A 32-bit generator would never reach the weight beyond 2^32, so join two of its outputs for each word.
 - **Members and items have separate ids.** For an undirected graph, list each link in both directions, and hold out each node's pair with itself.
 
 With a million items and 5.5 million pairs, one core took about 1 s to make the relation, 5 ms to make a pool and 0.5 s for each million draws. Drawing a million for a single request took 2.5 s.
