@@ -104,6 +104,7 @@ fn Pool.sample<E>(self, request: Request, remainder: Remainder, bits: fn() -> u6
     fails E | StuckBits {
   proved require @is_remainder_for(remainder, request.member)
   claim if succeeds { is_right(result, request, @items(), remainder.kept) }
+  claim fails == (random_ticket failed _)
 
   // Each draw takes one random ticket from among all that are left, and no ticket is thrown away.
   claim if succeeds {
