@@ -1,7 +1,6 @@
 # Notes
 
 ## Open questions
-- **Should an item's dates stop being optionals?** A date that failed to parse is none, and so is "no limit". A caller who writes `first_day: Date.parse(text)` can therefore get an unavailable item with no error. The docs warn of it. A type of its own for a limit would stop that line from compiling, but would break callers who give dates.
 - **Can one request return an item twice?** The spec says that too few candidates mean a shortfall and never padding, so it can't. Separate requests are independent, even for one member, so requests for one pair each give draws with replacement.
 - **What is a pair's "exact chance" when earlier draws have removed items?** It's taken to be the chance of that draw, given the request's earlier ones. It isn't the chance of being somewhere in the sample.
 - **Do the date and the allowed types belong to a member or to a batch?** They're taken to belong to a batch. Members that need different ones go in different batches.

@@ -37,12 +37,31 @@ demo/main.stet also uses types and dates. Build it with `stet build demo/main.st
 - **Chances** are exact fractions. Each is the item's weight over the weight of the candidates that were left for that draw. It isn't the chance of being somewhere in the sample.
 - **A request never repeats an item.** Requests are independent, so to draw with replacement, make many requests for one pair each.
 - **Weights** are whole numbers whose sum fits in an Int. Scale and round others, such as a count to the power 0.75. An item of weight 0 is only a candidate in uniform draws.
-- **Dates** include both ends. If an allowed item has any, the rules need a day.
-- **Unwrap a date before you put it in an `Item`,** as the demo does. `Date.of` and `Date.parse` return none for a date such as June 31. An `Item` takes none to mean no limit, so it could be drawn before it's out.
 - **All 64 bits of a word have to be random.** The package can't check that. A 32-bit generator would never reach the weight beyond 2^32, so join two of its outputs for each word.
 - **Members and items have separate ids.** For an undirected graph, list each link in both directions, and hold out each node's pair with itself.
 
 With a million items and 5.5 million pairs, one core took about 1 s to make the relation, 5 ms to make a pool and 0.5 s for each million draws. Drawing a million for a single request took 2.5 s.
+
+## Giving dates
+An item's `first_day` and `last_day` are each a `DayLimit`, which is `:on(date)` or `:no_limit`. Leaving one out means no limit. Both ends are included, and if an allowed item has a date, the rules need a `day`.
+
+A date that may be missing doesn't compile as a limit, so you say what it means. Here a blank means no limit, and any other text that isn't a date is a failure.
+
+```stet
+import pairs/absent { DayLimit, Item }
+import time { Date }
+
+data BadDate { text: Text }
+
+fn read_limit(text: Str) -> DayLimit {
+  if text.is_blank() { return :no_limit }
+  :on(Date.parse(text) else fail BadDate { text })
+}
+
+fn read_item(id: Int, released: Str, withdrawn: Str) -> Item {
+  Item { id, first_day: read_limit(released), last_day: read_limit(withdrawn) }
+}
+```
 
 ## What's proved
 These hold for any data and any random words. proved.stet states the first five from the user's data to the samples.

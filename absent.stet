@@ -18,6 +18,9 @@ import ./internal/relation
 // Something that a member can be paired with, and its weight, type and dates.
 pub type Item = items.Item
 
+// An item's first or last day, which is `:on(date)` or `:no_limit`.
+pub type DayLimit = items.DayLimit
+
 // The ids of a member and an item.
 pub type Pair = relation.Pair
 

@@ -104,6 +104,6 @@ spec fn weights_for(
 
 spec fn is_forbidden(item: Item, rules: Rules) -> Bool {
   if rules.kinds is some(kinds) and not kinds.has(item.kind) { return true }
-  day = rules.day else return item.first_day is not none or item.last_day is not none
-  day < (item.first_day else day) or (item.last_day else day) < day
+  day = rules.day else return item.first_day is :on(_) or item.last_day is :on(_)
+  (item.first_day is :on(first) and day < first) or (item.last_day is :on(last) and last < day)
 }

@@ -4,7 +4,6 @@ import absent { Item, Pair, Pool, Relation, Request, Rules }
 import random
 import time { Date }
 
-// `Date.parse` returns none for a mistyped date, which an Item would take to mean "no limit".
 fn date(text: Str) -> Date { Date.parse(text) else fail BadDate { text } }
 
 data BadDate { text: Text }
@@ -16,7 +15,7 @@ fn main() {
     Item { id: 3, kind: "film", weight: 250 },
     Item { id: 4, kind: "film", weight: 40 },
     Item { id: 5, kind: "film", weight: 10 },
-    Item { id: 6, kind: "film", weight: 700, first_day: date("2027-06-01") },  // It isn't out yet.
+    Item { id: 6, kind: "film", weight: 700, first_day: :on(date("2027-06-01")) },  // Not out yet.
     Item { id: 7, kind: "series", weight: 800 },
   ]
 

@@ -2,16 +2,19 @@
 
 import time { Date }
 
+// One end of an item's availability. It isn't an optional, or a date that didn't parse would pass
+// for no limit.
+pub type DayLimit = no_limit | on(Date)
+
 pub data Item {
   id: Int,
   // How popular the item is. Only the ratios between weights matter.
   weight: Int = 1,
   // The item's type, such as "book".
   kind: Text = "",
-  // The item is available on both of these days and between them. None means no limit, so unwrap
-  // the result of `Date.of` or `Date.parse` first, or a mistyped date will lift the limit.
-  first_day: Date? = none,
-  last_day: Date? = none,
+  // The item is available on both of these days and between them.
+  first_day: DayLimit = :no_limit,
+  last_day: DayLimit = :no_limit,
 }
 
 // With `popularity`, an item's chance is in proportion to its weight, so one whose weight is 0
@@ -44,10 +47,10 @@ internal fn Rules.tickets_for(self, item: Item) -> Int fails DayNeeded {
 
   if @kinds is some(kinds) and not kinds.has(item.kind) { return 0 }
 
-  if item.first_day is not none or item.last_day is not none {
+  if item.first_day is :on(_) or item.last_day is :on(_) {
     day = @day else fail DayNeeded { item: item.id }
-    if item.first_day is some(first) and day < first { return 0 }
-    if item.last_day is some(last) and last < day { return 0 }
+    if item.first_day is :on(first) and day < first { return 0 }
+    if item.last_day is :on(last) and last < day { return 0 }
   }
 
   match @weighting {
@@ -63,14 +66,16 @@ pub spec fn Rules.allow_type_of(self, item: Item) -> Bool {
 }
 
 pub spec fn Rules.lack_day_for(self, item: Item) -> Bool {
-  @day is none and @allow_type_of(item) and not (item.first_day is none and item.last_day is none)
+  @day is none
+    and @allow_type_of(item)
+    and not (item.first_day is :no_limit and item.last_day is :no_limit)
 }
 
 // The item's type is allowed, and it's sure to be available.
 pub spec fn Rules.admit(self, item: Item) -> Bool {
   @allow_type_of(item)
-    and (if item.first_day is some(first) { @day is some(day) and first <= day } else { true })
-    and (if item.last_day is some(last) { @day is some(day) and day <= last } else { true })
+    and (if item.first_day is :on(first) { @day is some(day) and first <= day } else { true })
+    and (if item.last_day is :on(last) { @day is some(day) and day <= last } else { true })
 }
 
 pub spec fn Rules.weight_of(self, item: Item) -> Int {

@@ -18,21 +18,21 @@ test "only the allowed types get tickets" {
 }
 
 test "an item is available on its first and last days, and not outside them" {
-  item = Item { id: 1, first_day: day("2026-12-31"), last_day: day("2027-02-01") }
+  item = Item { id: 1, first_day: :on(day("2026-12-31")), last_day: :on(day("2027-02-01")) }
   expect is_offered(item, each("2026-12-31", "2027-01-15", "2027-02-01"))
   expect not is_offered(item, each("0000-01-01", "2026-12-30", "2027-02-02", "9999-12-31"))
 }
 
 test "a missing date sets no limit on that side" {
-  released = Item { id: 1, first_day: day("2027-01-07") }
+  released = Item { id: 1, first_day: :on(day("2027-01-07")) }
   expect is_offered(released, "9999-12-31") and not is_offered(released, "2027-01-06")
 
-  withdrawn = Item { id: 2, last_day: day("2027-01-07") }
+  withdrawn = Item { id: 2, last_day: :on(day("2027-01-07")) }
   expect is_offered(withdrawn, "0000-01-01") and not is_offered(withdrawn, "2027-01-08")
 }
 
 test "an item with dates needs a day, unless its type rules it out" {
-  item = Item { id: 4, kind: "film", last_day: day("2027-01-07") }
+  item = Item { id: 4, kind: "film", last_day: :on(day("2027-01-07")) }
   expect Rules { weighting: :uniform }.tickets_for(item) fails DayNeeded { item: 4 }
   expect Rules { weighting: :uniform, kinds: Set.of(["book"]) }.tickets_for(item) == 0
 }

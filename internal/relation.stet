@@ -106,7 +106,7 @@ fn check_items(items: [Item]) fails BadData {
     total = total.checked_add(item.weight) else fail :weights_too_large
 
     // The dates were probably swapped, and the item would silently never be drawn.
-    if item.first_day is some(first) and item.last_day is some(last) and last < first {
+    if item.first_day is :on(first) and item.last_day is :on(last) and last < first {
       fail :reversed_dates(item.id)
     }
   }
@@ -162,7 +162,7 @@ pub spec fn is_among(pairs: [Pair], member: Int, id: Int) -> Bool {
 pub spec fn are_usable(items: [Item]) -> Bool {
   items.sum(item => item.weight) <= Int.max_value() and every item in items {
     item.weight >= 0
-      and not (item.first_day is some(first) and item.last_day is some(last) and last < first)
+      and not (item.first_day is :on(first) and item.last_day is :on(last) and last < first)
   }
 }
 
@@ -186,10 +186,7 @@ spec fn is_true_of(reason: BadData, items: [Item], known: [Pair], held_out: [Pai
     }
     :negative_weight(id) => any item in items { item.id == id and item.weight < 0 }
     :reversed_dates(id) => any item in items {
-      item.id == id
-        and item.first_day is some(first)
-        and item.last_day is some(last)
-        and last < first
+      item.id == id and item.first_day is :on(first) and item.last_day is :on(last) and last < first
     }
     :unknown_item(id) => (any pair in known + held_out { pair.item == id })
       and every item in items { item.id != id }

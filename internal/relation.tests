@@ -30,8 +30,13 @@ test "weights can't be negative, and their sum has to fit" {
   expect Relation.new([heavy, Item { id: 2, weight: 1 }], []) fails :weights_too_large
 }
 
+fn day(text: Str) -> Date { Date.parse(text) else panic("not a date") }
+
 test "an item may last a single day, but no less" {
-  item = Item { id: 4, first_day: Date.of(2027, 1, 7), last_day: Date.of(2027, 1, 7) }
+  item = Item { id: 4, first_day: :on(day("2027-01-07")), last_day: :on(day("2027-01-07")) }
   expect Relation.new([item], []) succeeds
-  expect Relation.new([Item { ..item, last_day: Date.of(2027, 1, 6) }], []) fails :reversed_dates(4)
+  expect Relation.new(
+    [Item { ..item, last_day: :on(day("2027-01-06")) }],
+    [],
+  ) fails :reversed_dates(4)
 }

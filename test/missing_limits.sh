@@ -42,8 +42,11 @@ expect_refused() {
 for field in first_day last_day; do
   for missing in 'Date.parse(text)' 'Date.of(2026, 2, 29)'; do
     expect_refused "Item { id: 1, $field: $missing }"
-    expect_accepted "Item { id: 1, $field: $missing else return }"
+    expect_refused "Item { id: 1, $field: :on($missing) }"
+    expect_accepted "Item { id: 1, $field: :on($missing else return) }"
   done
+
+  expect_refused "Item { id: 1, $field: none }"
 done
 
 missing='shelves.get("flims")'

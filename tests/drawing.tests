@@ -81,12 +81,14 @@ test "the source's own failure reaches the caller, whichever word it fails at" {
     }
 }
 
+fn day(text: Str) -> Date { Date.parse(text) else panic("not a date") }
+
 test "an unavailable item or one of another type is never drawn" {
   items: List<Item> = [
-    Item { id: 1, kind: "film", first_day: Date.of(2027, 1, 8) },
+    Item { id: 1, kind: "film", first_day: :on(day("2027-01-08")) },
     Item { id: 2, kind: "book" },
-    Item { id: 3, kind: "film", first_day: Date.of(2027, 1, 7) },
-    Item { id: 4, kind: "film", last_day: Date.of(2027, 1, 6) },
+    Item { id: 3, kind: "film", first_day: :on(day("2027-01-07")) },
+    Item { id: 4, kind: "film", last_day: :on(day("2027-01-06")) },
   ]
 
   rules = Rules { weighting: :uniform, kinds: Set.of(["film"]), day: Date.of(2027, 1, 7) }

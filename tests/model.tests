@@ -9,11 +9,13 @@ import time { Date }
 
 fn is_allowed(item: Item, rules: Rules) -> Bool { rules.kinds?.has(item.kind) else true }
 
-fn has_dates(item: Item) -> Bool { item.first_day is not none or item.last_day is not none }
+fn has_dates(item: Item) -> Bool { item.first_day is :on(_) or item.last_day is :on(_) }
 
 fn is_available(item: Item, rules: Rules) -> Bool {
   day = rules.day else return not has_dates(item)
-  (item.first_day else day) <= day <= (item.last_day else day)
+  is_early = item.first_day is :on(first) and day < first
+  is_late = item.last_day is :on(last) and day > last
+  not is_early and not is_late
 }
 
 // The hat has a slip for each unit of a candidate's weight, and keeps each one's slips in a bundle.
@@ -111,7 +113,7 @@ fn expect_same_as_model(
 }
 
 // These days straddle the end of a year.
-fn nth_day(n: Int) -> Date? { Date.of(2026, 12, 30)?.plus_days(n) }
+fn nth_day(n: Int) -> Date { Date.of(2026, 12, 30)?.plus_days(n) else panic("not a date") }
 
 const kinds: List<Text> = ["book", "film", ""]
 
@@ -121,8 +123,8 @@ fn random_item(id: Int, edit rng: random.Rng) -> Item {
     id,
     weight: rng.below(6),
     kind: kinds[rng.below(3)],
-    first_day: if rng.chance(0.3) { nth_day(first) } else { none },
-    last_day: if rng.chance(0.3) { nth_day(first + rng.below(3)) } else { none },
+    first_day: if rng.chance(0.3) { :on(nth_day(first)) } else { :no_limit },
+    last_day: if rng.chance(0.3) { :on(nth_day(first + rng.below(3))) } else { :no_limit },
   }
 }
 
@@ -220,7 +222,9 @@ test "it agrees with the model on rules with no day" (
   // The types lose their dates one by one, so a day may be needed at first, and isn't at the end.
   for kind in kinds {
     for edit item in items {
-      if item.kind == kind { item = Item { ..item, first_day: none, last_day: none } }
+      if item.kind == kind {
+        item = Item { ..item, first_day: :no_limit, last_day: :no_limit }
+      }
     }
 
     expect_random_batch_agrees(items, weighting, none, edit rng)
