@@ -14,6 +14,7 @@
 3. Eligible items keep their exact relative weights, and the chance that I'm told is the real one.
 4. A draw is never retried because of an exclusion, even for a member who is linked to almost everything.
 5. If a member has too few candidates, I get them all and I'm told how many are missing. Nothing is repeated or made up to fill the gap.
+6. A date that didn't parse, or a set of types that wasn't found, never lets an item be drawn unless I said that it should.
 
 ## Other rules
 - `Relation.new` refuses a repeated item id, a negative weight, weights whose sum doesn't fit in an Int, a last day before the first, and a pair whose item isn't listed. It does so even if the draws will be uniform.
@@ -23,5 +24,5 @@
 - The same random words give the same samples. The order of the items and of the requests affects them, and the order of the pairs doesn't.
 - A draw takes one 64-bit word. To avoid bias it takes another if the word is in the last, incomplete multiple of the total weight, which has a chance below total / 2^64. After 128 such words in a row, the batch fails with `StuckBits`.
 - A batch that fails returns no samples, even for the requests that it had finished.
-- `DayNeeded` names the first item of an allowed type that has dates.
+- The rules' day is the only input that may be none, since a missing one is refused wherever it matters. `DayNeeded` names the first item of an allowed type that has dates.
 - A negative count is the caller's mistake, and panics where the request is made.

@@ -63,6 +63,11 @@ fn read_item(id: Int, released: Str, withdrawn: Str) -> Item {
 }
 ```
 
+## Giving the allowed types
+The rules' `kinds` are a `Kinds`, which is `:only(set)` or `:all`. Leaving them out allows every type, and an empty set allows none.
+
+A set that may be missing doesn't compile either. If you look one up, say what a missing key means, as in `kinds: :only(shelves.get(name) else fail UnknownShelf { name })`.
+
 ## What's proved
 These hold for any data and any random words. proved.stet states the first five from the user's data to the samples.
 - A known or held-out pair is never returned, and nor is an item that's unavailable or of a type that isn't allowed.
@@ -82,6 +87,7 @@ The proofs stop in two places.
 ## What's only tested
 - The failures' messages, and how a chance is printed or turned into a float.
 - That the tree of undrawn tickets stays small.
+- That a program doesn't compile if it gives a date or a set of types that may be missing as a limit (test/missing_limits.sh), and that the rules' day is the only input that may be none (test/no_optional_inputs.sh).
 
 A plain model that draws slips from a hat also checks the proved rules from outside. It has to give the same pairs, chances and shortfalls from the same words. Its cases include weights that add up to the largest Int, words that are passed over in the middle of a batch, and rules with no day.
 

@@ -30,6 +30,9 @@ pub type Relation = relation.Relation
 // Whether draws are uniform or by popularity.
 pub type Weighting = items.Weighting
 
+// The allowed types, which are `:only(set)` or `:all`.
+pub type Kinds = items.Kinds
+
 // The weighting, the allowed types and the day.
 pub type Rules = items.Rules
 

@@ -103,7 +103,7 @@ spec fn weights_for(
 }
 
 spec fn is_forbidden(item: Item, rules: Rules) -> Bool {
-  if rules.kinds is some(kinds) and not kinds.has(item.kind) { return true }
+  if rules.kinds is :only(kinds) and not kinds.has(item.kind) { return true }
   day = rules.day else return item.first_day is :on(_) or item.last_day is :on(_)
   (item.first_day is :on(first) and day < first) or (item.last_day is :on(last) and last < day)
 }

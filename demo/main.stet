@@ -26,7 +26,7 @@ fn main() {
   held_out = [Pair { member: 101, item: 3 }, Pair { member: 102, item: 4 }]
 
   relation = Relation.new(items, known, held_out)
-  rules = Rules { weighting: :popularity, kinds: Set.of(["film"]), day: date("2027-01-07") }
+  rules = Rules { weighting: :popularity, kinds: :only(Set.of(["film"])), day: date("2027-01-07") }
   pool = Pool.new(relation, rules)
 
   // The same seed always gives the same pairs.

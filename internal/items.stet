@@ -21,10 +21,13 @@ pub data Item {
 // isn't a candidate. With `uniform`, weights are ignored.
 pub type Weighting = uniform | popularity
 
+// The allowed types of item. An empty set allows no type. This isn't an optional, or a set that
+// wasn't found would allow them all.
+pub type Kinds = all | only(Set<Text>)
+
 pub data Rules {
   weighting: Weighting,
-  // The allowed types of item. None allows every type, and an empty set allows no type.
-  kinds: Set<Text>? = none,
+  kinds: Kinds = :all,
   // The day on which items have to be available. It can be left out if no allowed item has dates.
   day: Date? = none,
 }
@@ -45,7 +48,7 @@ internal fn Rules.tickets_for(self, item: Item) -> Int fails DayNeeded {
     result == if @admit(item) { @weight_of(item) } else { 0 }
   }
 
-  if @kinds is some(kinds) and not kinds.has(item.kind) { return 0 }
+  if @kinds is :only(kinds) and not kinds.has(item.kind) { return 0 }
 
   if item.first_day is :on(_) or item.last_day is :on(_) {
     day = @day else fail DayNeeded { item: item.id }
@@ -62,7 +65,7 @@ internal fn Rules.tickets_for(self, item: Item) -> Int fails DayNeeded {
 // The claims are written in these terms.
 
 pub spec fn Rules.allow_type_of(self, item: Item) -> Bool {
-  if @kinds is some(kinds) { kinds.has(item.kind) } else { true }
+  if @kinds is :only(kinds) { kinds.has(item.kind) } else { true }
 }
 
 pub spec fn Rules.lack_day_for(self, item: Item) -> Bool {

@@ -10,11 +10,13 @@ test "uniform draws ignore weights, even a weight of 0" {
   expect Rules { weighting: :popularity }.tickets_for(item) == item.weight
 }
 
+fn allowing(kinds: [Text]) -> Rules { Rules { weighting: :uniform, kinds: :only(Set.of(kinds)) } }
+
 test "only the allowed types get tickets" {
   book = Item { id: 1, kind: "book" }
-  expect Rules { weighting: :uniform, kinds: Set.of(["film", "book"]) }.tickets_for(book) == 1
-  expect Rules { weighting: :uniform, kinds: Set.of(["film", "Book"]) }.tickets_for(book) == 0
-  expect Rules { weighting: :uniform, kinds: Set<Text>() }.tickets_for(book) == 0
+  expect allowing(["film", "book"]).tickets_for(book) == 1
+  expect allowing(["film", "Book"]).tickets_for(book) == 0
+  expect allowing([]).tickets_for(book) == 0
 }
 
 test "an item is available on its first and last days, and not outside them" {
@@ -34,5 +36,5 @@ test "a missing date sets no limit on that side" {
 test "an item with dates needs a day, unless its type rules it out" {
   item = Item { id: 4, kind: "film", last_day: :on(day("2027-01-07")) }
   expect Rules { weighting: :uniform }.tickets_for(item) fails DayNeeded { item: 4 }
-  expect Rules { weighting: :uniform, kinds: Set.of(["book"]) }.tickets_for(item) == 0
+  expect allowing(["book"]).tickets_for(item) == 0
 }

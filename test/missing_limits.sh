@@ -51,6 +51,8 @@ done
 
 missing='shelves.get("flims")'
 expect_refused "Rules { weighting: :popularity, kinds: $missing }"
-expect_accepted "Rules { weighting: :popularity, kinds: $missing else return }"
+expect_refused "Rules { weighting: :popularity, kinds: :only($missing) }"
+expect_accepted "Rules { weighting: :popularity, kinds: :only($missing else return) }"
+expect_refused "Rules { weighting: :popularity, kinds: none }"
 
 exit $status

@@ -91,7 +91,7 @@ test "an unavailable item or one of another type is never drawn" {
     Item { id: 4, kind: "film", last_day: :on(day("2027-01-06")) },
   ]
 
-  rules = Rules { weighting: :uniform, kinds: Set.of(["film"]), day: Date.of(2027, 1, 7) }
+  rules = Rules { weighting: :uniform, kinds: :only(Set.of(["film"])), day: Date.of(2027, 1, 7) }
   sample = sample_with(Pool.new(Relation.new(items, []), rules), 4, [0])
   expect summary(sample) == "3 at 1/1" and sample.shortfall == 3
 }

@@ -22,6 +22,8 @@ fn day(text: Str) -> Date { Date.parse(text) else panic("not a date") }
 
 fn rules_on(text: Str) -> Rules { Rules { ..by_popularity, day: day(text) } }
 
+fn allowing(kinds: [Text]) -> Rules { Rules { ..by_popularity, kinds: :only(Set.of(kinds)) } }
+
 test "an item is drawn from its first day on" {
   item = Item { ..series, first_day: :on(day("2027-06-01")) }
   expect outcome(item, rules_on("2027-05-31")) == film_alone
@@ -38,7 +40,18 @@ test "having no limit can be left unsaid or said outright, and needs no day" {
   expect outcome(series, by_popularity) == both
 
   item = Item { ..series, first_day: :no_limit, last_day: :no_limit }
-  expect outcome(item, by_popularity) == both
+  expect outcome(item, Rules { ..by_popularity, kinds: :all }) == both
+}
+
+test "a set allows just its types, so an empty one allows none" {
+  expect outcome(series, allowing(["film"])) == film_alone
+  expect outcome(series, allowing([])) == "short by 2"
+}
+
+test "an item with a date only needs a day if its type is allowed" {
+  item = Item { ..series, first_day: :on(day("2027-06-01")) }
+  expect outcome(item, by_popularity) fails DayNeeded { item: 1 }
+  expect outcome(item, allowing(["film"])) == film_alone
 }
 
 test "a day in the rules that didn't parse doesn't lift an item's limit" {

@@ -2,12 +2,17 @@
 // random words, the two have to return the same pairs, chances and shortfalls.
 
 import absent {
-  Chance, DayNeeded, Draw, Item, Pair, Pool, Relation, Request, Rules, Sample, Weighting,
+  Chance, DayNeeded, Draw, Item, Kinds, Pair, Pool, Relation, Request, Rules, Sample, Weighting,
 }
 import random
 import time { Date }
 
-fn is_allowed(item: Item, rules: Rules) -> Bool { rules.kinds?.has(item.kind) else true }
+fn is_allowed(item: Item, rules: Rules) -> Bool {
+  match rules.kinds {
+    :all => true
+    :only(allowed) => allowed.has(item.kind)
+  }
+}
 
 fn has_dates(item: Item) -> Bool { item.first_day is :on(_) or item.last_day is :on(_) }
 
@@ -160,7 +165,12 @@ fn expect_random_batch_agrees(
 ) {
   pairs = random_pairs(items, edit rng)
   split = rng.below(pairs.size + 1)
-  allowed = if rng.chance(0.5) { some(Set.of(kinds.filter(_ => rng.chance(0.7)))) } else { none }
+  allowed: Kinds = if rng.chance(0.5) {
+    :only(Set.of(kinds.filter(_ => rng.chance(0.7))))
+  } else {
+    :all
+  }
+
   rules = Rules { weighting, kinds: allowed, day }
   requests =
     List.filled_by(12, _ => Request { member: rng.below(5), count: rng.below(items.size + 3) })
