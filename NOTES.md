@@ -1,13 +1,5 @@
 # Notes
 
-## Open questions
-- **Can one request return an item twice?** The spec says that too few candidates mean a shortfall and never padding, so it can't. Separate requests are independent, even for one member, so requests for one pair each give draws with replacement.
-- **What is a pair's "exact chance" when earlier draws have removed items?** It's taken to be the chance of that draw, given the request's earlier ones. It isn't the chance of being somewhere in the sample.
-- **Do the date and the allowed types belong to a member or to a batch?** They're taken to belong to a batch. Members that need different ones go in different batches.
-- **Does a known pair have a date?** The spec only gives dates for availability, so a known or held-out pair is excluded on every date.
-- **Is a relation ever undirected?** The spec speaks of members and items, so it's taken not to be. If (1, 2) is known, (2, 1) and (2, 2) can still be drawn unless they're listed too. An option could exclude them for the user.
-- **May a pair name an item that isn't listed?** It's refused, since that usually means that the ids were mixed up. So a user who drops items has to drop their pairs too. The alternative is to ignore such pairs.
-
 ## Rules that must always hold
 1. I never get a pair that I listed as known or held out.
 2. I never get an item that's unavailable on my date, or whose type I didn't allow.
@@ -17,6 +9,12 @@
 6. A date that didn't parse, or a set of types that wasn't found, never lets an item be drawn unless I said that it should.
 
 ## Other rules
+- A request never repeats an item. Requests are independent, even for one member.
+- A chance is that of one draw, given the request's earlier draws.
+- The day and the allowed types belong to a pool. Members that need different ones need different pools.
+- Pairs have no dates, so a known or held-out pair is excluded on every day.
+- A relation is directed. If (1, 2) is known, (2, 1) and (2, 2) can still be drawn unless they're listed too.
+- A pair that names an unlisted item is refused, so a user who drops items has to drop their pairs too.
 - `Relation.new` refuses a repeated item id, a negative weight, weights whose sum doesn't fit in an Int, a last day before the first, and a pair whose item isn't listed. It does so even if the draws will be uniform.
 - A pair may be listed more than once, and as both known and held out.
 - Members aren't declared. One with no pairs has every eligible item as a candidate.
