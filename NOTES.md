@@ -2,23 +2,25 @@
 
 ## Rules that must always hold
 1. I never get a pair that I listed as known or held out.
-2. I never get an item that's unavailable on my date, or whose type I didn't allow.
+2. I never get an item that's unavailable on my request's day, or whose type either the pool or the request forbids.
 3. Eligible items keep their exact relative weights, and the chance that I'm told is the real one.
 4. A draw is never retried because of an exclusion, even for a member who is linked to almost everything.
 5. If a member has too few candidates, I get them all and I'm told how many are missing. Nothing is repeated or made up to fill the gap.
 6. A date that didn't parse, or a set of types that wasn't found, never lets an item be drawn unless I said that it should.
+7. Each request gets exactly the items, chances and shortfall, and uses exactly the words, that it would from an ordinary pool made for its day and for the types that both it and its pool allow.
 
 ## Other rules
 - A request never repeats an item. Requests are independent, even for one member.
 - A chance is that of one draw, given the request's earlier draws.
-- The day and the allowed types belong to a pool. Members that need different ones need different pools.
+- In any pool, a request may give a day, which replaces the pool's, and types, which narrow the pool's. The weighting belongs to the pool.
+- A pool may be made with no day, even over dated items, by saying that every request will bring one. A request that doesn't then fails the batch before any word is read, even if it asks for no pairs or no item has dates. The failure gives the position of the first such request, counted from 0.
 - Pairs have no dates, so a known or held-out pair is excluded on every day.
 - A relation is directed. If (1, 2) is known, (2, 1) and (2, 2) can still be drawn unless they're listed too.
 - A pair that names an unlisted item is refused, so a user who drops items has to drop their pairs too.
 - `Relation.new` refuses a repeated item id, a negative weight, weights whose sum doesn't fit in an Int, a last day before the first, and a pair whose item isn't listed. It does so even if the draws will be uniform.
 - A pair may be listed more than once, and as both known and held out.
 - Members aren't declared. One with no pairs has every eligible item as a candidate.
-- Types are compared exactly, including case. Allowing a type that no item has isn't an error.
+- Types are compared exactly, including case. Allowing a type that no item has isn't an error, and nor is a request's naming one that its pool forbids.
 - The same random words give the same samples. The order of the items and of the requests affects them, and the order of the pairs doesn't.
 - A draw takes one 64-bit word. To avoid bias it takes another if the word is in the last, incomplete multiple of the total weight, which has a chance below total / 2^64. After 128 such words in a row, the batch fails with `StuckBits`.
 - A batch that fails returns no samples, even for the requests that it had finished.
