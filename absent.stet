@@ -14,6 +14,7 @@ import ./internal/bits
 import ./internal/items
 import ./internal/pool
 import ./internal/relation
+import ./internal/request
 
 // Something that a member can be paired with, and its weight, type and dates.
 pub type Item = items.Item
@@ -40,10 +41,16 @@ pub type Rules = items.Rules
 pub type Pool = pool.Pool
 
 // A number of pairs, which can't be negative.
-pub type Count = pool.Count
+pub type Count = request.Count
 
-// A member, and how many pairs it should get.
-pub type Request = pool.Request
+// A member, how many pairs it should get, and optionally its own day and types.
+pub type Request = request.Request
+
+// A request's day, which is `:on(date)` or `:from_pool`.
+pub type RequestDay = request.RequestDay
+
+// A request's types, which are `:only(set)` or `:from_pool`.
+pub type RequestKinds = request.RequestKinds
 
 // The draws for one request, and its shortfall.
 pub type Sample = pool.Sample

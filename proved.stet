@@ -26,7 +26,7 @@ pub fn draw_from(
         sample,
         requests[index],
         items,
-        weights_for(requests[index].member, items, known, held_out, rules),
+        weights_for(requests[index], items, known, held_out, rules),
       )
     }
   }
@@ -39,7 +39,7 @@ pub fn draw_from(
         tickets_taken(),
         draw_count(result[..index]),
         items,
-        weights_for(sample.member, items, known, held_out, rules),
+        weights_for(requests[index], items, known, held_out, rules),
       )
     }
   }
@@ -68,18 +68,18 @@ pub fn draw_from(
 
   // The harm that must never happen, stated without the terms that the other claims use.
   claim if succeeds {
-    every sample in result {
+    every index, sample in result {
       every draw in sample.draws {
         not known.has(draw.pair) and not held_out.has(draw.pair) and every item in items {
-          if item.id == draw.pair.item { not is_forbidden(item, rules) }
+          if item.id == draw.pair.item { not is_forbidden(item, rules, requests[index]) }
         }
       }
     }
   }
 
   pool = Pool.new(Relation.new(items, known, held_out), rules)
-  prove every member: Int {
-    pool.weights_for(member) == weights_for(member, items, known, held_out, rules)
+  prove every request: Request {
+    pool.weights_for(request) == weights_for(request, items, known, held_out, rules)
   }
 
   pool.draw(requests, () => give_word(edit words))
@@ -88,22 +88,25 @@ pub fn draw_from(
 // The user's source of bits, which has a name so that claims can follow its calls.
 fn give_word(edit words: List<u64>) -> u64 { words.pop() else fail OutOfBits {} }
 
-// Each item's weight as a candidate for this member, which is 0 if it isn't one.
+// Each item's weight as a candidate for this request, which is 0 if it isn't one.
 spec fn weights_for(
-  member: Int,
+  request: Request,
   items: [Item],
   known: [Pair],
   held_out: [Pair],
   rules: Rules,
 ) -> [Int] {
   items.map(item => {
-    is_paired = is_among(known, member, item.id) or is_among(held_out, member, item.id)
-    if rules.admit(item) and not is_paired { rules.weight_of(item) } else { 0 }
+    is_paired =
+      is_among(known, request.member, item.id) or is_among(held_out, request.member, item.id)
+    if request.admits(item, rules) and not is_paired { rules.weight_of(item) } else { 0 }
   })
 }
 
-spec fn is_forbidden(item: Item, rules: Rules) -> Bool {
+spec fn is_forbidden(item: Item, rules: Rules, request: Request) -> Bool {
   if rules.kinds is :only(kinds) and not kinds.has(item.kind) { return true }
-  day = rules.day else return item.first_day is :on(_) or item.last_day is :on(_)
+  if request.kinds is :only(kinds) and not kinds.has(item.kind) { return true }
+  given = if request.day is :on(own) { some(own) } else { rules.day }
+  day = given else return item.first_day is :on(_) or item.last_day is :on(_)
   (item.first_day is :on(first) and day < first) or (item.last_day is :on(last) and last < day)
 }

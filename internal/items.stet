@@ -48,18 +48,29 @@ internal fn Rules.tickets_for(self, item: Item) -> Int fails DayNeeded {
     result == if @admit(item) { @weight_of(item) } else { 0 }
   }
 
-  if @kinds is :only(kinds) and not kinds.has(item.kind) { return 0 }
+  if item.is_available_on(@day) { return @tickets_while_available(item) }
+  if @day is none and @kinds.include(item.kind) { fail DayNeeded { item: item.id } }
+  0
+}
 
-  if item.first_day is :on(_) or item.last_day is :on(_) {
-    day = @day else fail DayNeeded { item: item.id }
-    if item.first_day is :on(first) and day < first { return 0 }
-    if item.last_day is :on(last) and last < day { return 0 }
-  }
+// The same, on any day when the item is available.
+internal fn Rules.tickets_while_available(self, item: Item) -> Int {
+  if not @kinds.include(item.kind) { return 0 }
 
   match @weighting {
     :uniform => 1
     :popularity => item.weight
   }
+}
+
+fn Kinds.include(self, kind: Str) -> Bool {
+  if self is :only(kinds) { kinds.has(kind) } else { true }
+}
+
+// With no day, only an item that has no dates is sure to be available.
+internal fn Item.is_available_on(self, day: Date?) -> Bool {
+  date = day else return @first_day is :no_limit and @last_day is :no_limit
+  not (@first_day is :on(first) and date < first) and not (@last_day is :on(last) and last < date)
 }
 
 // The claims are written in these terms.

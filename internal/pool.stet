@@ -5,13 +5,9 @@ import ./items { DayNeeded, Item, Rules }
 import ./raffle { are_weights, holds }
 import ./relation { Pair, Relation }
 import ./remainder { Remainder }
+import ./request { Count, Request }
 import ./totals { Totals }
 import ./urn { Urn }
-
-pub type Count = Int where it >= 0
-
-// Asks for `count` different items that the member isn't paired with.
-pub data Request { member: Int, count: Count }
 
 // The exact fraction weight / total, which isn't reduced. `total` is the weight of all the
 // candidates that were left for this draw, so it leaves out the request's earlier draws.
@@ -30,8 +26,9 @@ pub data Draw { pair: Pair, chance: Chance }
 pub data Sample { member: Int, draws: List<Draw>, shortfall: Count }
 
 // A relation's items as one set of rules weighs them. Drawing doesn't change a pool.
-pub type Pool { relation: Relation, totals: Totals }
-  claim @totals.weights.size == @relation.item_list().size
+pub type Pool { relation: Relation, rules: Rules, totals: Totals }
+  claim @totals.weights == @relation.item_list()
+    .map(item => if @rules.admit(item) { @rules.weight_of(item) } else { 0 })
 
 // Takes time in proportion to the number of items, so keep the pool for as long as its rules apply.
 pub fn Pool.new(relation: Relation, rules: Rules) -> Pool fails DayNeeded {
@@ -44,10 +41,10 @@ pub fn Pool.new(relation: Relation, rules: Rules) -> Pool fails DayNeeded {
 
   claim if succeeds { result.items() == items }
   claim if succeeds {
-    every member: Int {
+    every request: Request {
       every position, item in items {
-        result.weights_for(member)[position]
-          == if relation.is_absent(member, position) and rules.admit(item) {
+        result.weights_for(request)[position]
+          == if relation.is_absent(request.member, position) and request.admits(item, rules) {
             rules.weight_of(item)
           } else {
             0
@@ -62,7 +59,7 @@ pub fn Pool.new(relation: Relation, rules: Rules) -> Pool fails DayNeeded {
     item => if rules.admit(item) { rules.weight_of(item) } else { 0 },
     item => rules.weight_of(item),
   )
-  Pool { relation, totals: Totals.new(weights) }
+  Pool { relation, rules, totals: Totals.new(weights) }
 }
 
 // Returns a sample for each request, in the same order. Requests are independent, so two for the
@@ -74,7 +71,7 @@ pub fn Pool.draw<E>(self, requests: [Request], bits: fn() -> u64 fails E) -> Lis
   }
 
   // The draws take one ticket each, in order, and each has the item that its ticket won.
-  claim if succeeds { @were_won_by(result, tickets_taken()) }
+  claim if succeeds { @were_won_by(result, requests, tickets_taken()) }
   claim if succeeds { every_word_was_tried() }
 
   // A batch only fails for want of a ticket, so never because of its exclusions or a shortfall.
@@ -84,11 +81,17 @@ pub fn Pool.draw<E>(self, requests: [Request], bits: fn() -> u64 fails E) -> Lis
   var remainders = Map<Int, Remainder>(), samples = List<Sample>()
   for done, request in requests {
     invariant samples.size == done and @are_right(samples, requests)
-    invariant @were_won_by(samples, tickets_taken()) and every_word_was_tried()
+    invariant @were_won_by(samples, requests, tickets_taken()) and every_word_was_tried()
     invariant every member, cached in remainders { @is_remainder_for(cached, member) }
 
-    remainder = remainders.get_or_insert_by(request.member, () => @remainder_for(request.member))
-    samples.push(@sample(request, remainder, bits))
+    if request.has_own_limits() {
+      totals = Totals.new(@relation.item_list().map(item => request.tickets_for(item, @rules)))
+      remainder = Remainder.new(totals, @relation.runs_for(request.member))
+      samples.push(@sample(request, Urn.new(totals, remainder), bits))
+    } else {
+      remainder = remainders.get_or_insert_by(request.member, () => @remainder_for(request.member))
+      samples.push(@sample(request, Urn.new(@totals, remainder), bits))
+    }
   }
 
   samples
@@ -100,10 +103,13 @@ fn Pool.remainder_for(self, member: Int) -> Remainder {
   Remainder.new(@totals, @relation.runs_for(member))
 }
 
-fn Pool.sample<E>(self, request: Request, remainder: Remainder, bits: fn() -> u64 fails E) -> Sample
+fn Pool.sample<E>(self, request: Request, take urn: Urn, bits: fn() -> u64 fails E) -> Sample
     fails E | StuckBits {
-  proved require @is_remainder_for(remainder, request.member)
-  claim if succeeds { is_right(result, request, @items(), remainder.kept) }
+  spec items = @items()
+  spec weights = @weights_for(request)
+
+  proved require urn.weights == @weights_for(request)
+  claim if succeeds { is_right(result, request, items, weights) }
   claim fails == (random_ticket failed _)
 
   // Each draw takes one random ticket from among all that are left, and no ticket is thrown away.
@@ -119,12 +125,10 @@ fn Pool.sample<E>(self, request: Request, remainder: Remainder, bits: fn() -> u6
 
   // The item in each draw is the one that its ticket won.
   claim if succeeds {
-    are_winners(result.draws, tickets_taken(), 0, @items(), remainder.kept)
+    are_winners(result.draws, tickets_taken(), 0, items, weights)
   }
 
-  spec items = @items()
-  spec weights = remainder.kept
-  var urn = Urn.new(@totals, remainder), draws = List<Draw>()
+  var draws = List<Draw>()
   while draws.size < request.count and urn.total() > 0 {
     invariant urn.weights.size == weights.size and draws.size <= request.count
     invariant random_ticket.calls.size == draws.size and every_word_was_tried()
@@ -148,35 +152,46 @@ fn Pool.sample<E>(self, request: Request, remainder: Remainder, bits: fn() -> u6
 
 pub spec fn Pool.items(self) -> [Item] { @relation.item_list() }
 
-// Each item's weight as a candidate for this member, which is 0 if it isn't one.
-pub spec fn Pool.weights_for(self, member: Int) -> [Int] {
-  range_list(0, @totals.weights.size).map(position => if @relation.is_absent(member, position) {
-    @totals.weights[position]
-  } else {
-    0
-  })
+// Each item's weight as a candidate for this request, which is 0 if it isn't one.
+pub spec fn Pool.weights_for(self, request: Request) -> [Int] {
+  range_list(0, @items().size)
+    .map(
+      position => if @relation.is_absent(request.member, position)
+          and request.admits(@items()[position], @rules) {
+        @rules.weight_of(@items()[position])
+      } else {
+        0
+      }
+    )
 }
 
 spec fn Pool.is_remainder_for(self, remainder: Remainder, member: Int) -> Bool {
-  remainder.all == @totals.weights and remainder.kept == @weights_for(member)
+  remainder.all == @totals.weights and remainder.kept == @weights_for(Request { member, count: 0 })
 }
 
 pub spec fn Pool.are_right(self, samples: [Sample], requests: [Request]) -> Bool {
   samples.size <= requests.size and every index, sample in samples {
-    is_right(sample, requests[index], @items(), @weights_for(requests[index].member))
+    is_right(sample, requests[index], @items(), @weights_for(requests[index]))
   }
 }
 
-internal spec fn Pool.were_won_by(self, samples: [Sample], tickets: [Ticket?]) -> Bool {
-  tickets.size == draw_count(samples) and every index, sample in samples {
-    are_winners(
-      sample.draws,
-      tickets,
-      draw_count(samples[..index]),
-      @items(),
-      @weights_for(sample.member),
-    )
-  }
+internal spec fn Pool.were_won_by(
+  self,
+  samples: [Sample],
+  requests: [Request],
+  tickets: [Ticket?],
+) -> Bool {
+  samples.size <= requests.size
+    and tickets.size == draw_count(samples)
+    and every index, sample in samples {
+      are_winners(
+        sample.draws,
+        tickets,
+        draw_count(samples[..index]),
+        @items(),
+        @weights_for(requests[index]),
+      )
+    }
 }
 
 // The sample has as many different candidates as it can, and reports the rest as its shortfall.

@@ -11,7 +11,7 @@ status=0
 # Checks a user's program that has this expression in it.
 check() {
   cat > "$program" <<END
-import absent { Item, Rules }
+import absent { Item, Request, Rules }
 import time { Date }
 
 pub fn give(text: Str, shelves: Map<Text, Set<Text>>) {
@@ -54,5 +54,17 @@ expect_refused "Rules { weighting: :popularity, kinds: $missing }"
 expect_refused "Rules { weighting: :popularity, kinds: :only($missing) }"
 expect_accepted "Rules { weighting: :popularity, kinds: :only($missing else return) }"
 expect_refused "Rules { weighting: :popularity, kinds: none }"
+
+request='Request { member: 9, count: 1'
+expect_refused "$request, kinds: $missing }"
+expect_refused "$request, kinds: :only($missing) }"
+expect_accepted "$request, kinds: :only($missing else return) }"
+expect_refused "$request, kinds: none }"
+
+missing='Date.parse(text)'
+expect_refused "$request, day: $missing }"
+expect_refused "$request, day: :on($missing) }"
+expect_accepted "$request, day: :on($missing else return) }"
+expect_refused "$request, day: none }"
 
 exit $status

@@ -23,6 +23,19 @@ fn is_available(item: Item, rules: Rules) -> Bool {
   not is_early and not is_late
 }
 
+// The rules of an ordinary pool for the request's day, and for the types that both it and its own
+// pool allow.
+fn rules_for(request: Request, rules: Rules) -> Rules {
+  var own = rules
+  if request.day is :on(day) { own.day = day }
+  if request.kinds is :only(wanted) {
+    own.kinds =
+      :only(if rules.kinds is :only(allowed) { wanted.intersection(allowed) } else { wanted })
+  }
+
+  own
+}
+
 // The hat has a slip for each unit of a candidate's weight, and keeps each one's slips in a bundle.
 data Bundle { item: Int, slips: Int }
 
@@ -106,8 +119,15 @@ fn expect_same_as_model(
     return
   }
 
-  expected =
-    requests.map(request => model_sample(items, known + held_out, rules, request, edit source))
+  expected = requests.map(
+    request => model_sample(
+      items,
+      known + held_out,
+      rules_for(request, rules),
+      request,
+      edit source,
+    )
+  )
 
   // The package needs exactly the words that the model did, so it didn't retry a draw.
   var unused = source.words.reversed()
@@ -156,6 +176,17 @@ fn random_items(size: ItemCount, edit rng: random.Rng) -> List<Item> {
   items
 }
 
+fn random_kinds(edit rng: random.Rng) -> Set<Text> { Set.of(kinds.filter(_ => rng.chance(0.7))) }
+
+// Its day, if it gets one, may be before or after all of the items' dates.
+fn with_random_limits(request: Request, edit rng: random.Rng) -> Request {
+  Request {
+    ..request,
+    day: if rng.chance(0.6) { :on(nth_day(rng.below(7) - 1)) } else { :from_pool },
+    kinds: if rng.chance(0.6) { :only(random_kinds(edit rng)) } else { :from_pool },
+  }
+}
+
 // Tries these items with random pairs, types and requests, on both kinds of source.
 fn expect_random_batch_agrees(
   items: [Item],
@@ -165,15 +196,12 @@ fn expect_random_batch_agrees(
 ) {
   pairs = random_pairs(items, edit rng)
   split = rng.below(pairs.size + 1)
-  allowed: Kinds = if rng.chance(0.5) {
-    :only(Set.of(kinds.filter(_ => rng.chance(0.7))))
-  } else {
-    :all
-  }
-
+  allowed: Kinds = if rng.chance(0.5) { :only(random_kinds(edit rng)) } else { :all }
   rules = Rules { weighting, kinds: allowed, day }
-  requests =
+  plain =
     List.filled_by(12, _ => Request { member: rng.below(5), count: rng.below(items.size + 3) })
+  var requests = plain + plain.map(request => with_random_limits(request, edit rng))
+  rng.shuffle(edit requests)
   for is_awkward in [false, true] {
     source = Source { rng: random.new(rng.next()), is_awkward }
     expect_same_as_model(items, pairs[..split], pairs[split..], rules, requests, source)

@@ -1,0 +1,50 @@
+// Requests, and how one's own day and types combine with its pool's rules.
+
+import time { Date }
+import ./items { Item, Rules }
+
+pub type Count = Int where it >= 0
+
+// A request's day, which takes the place of the pool's. It isn't an optional, or a date that didn't
+// parse would pass for the pool's.
+pub type RequestDay = from_pool | on(Date)
+
+// A request's types, which only narrow the pool's. An empty set allows no type. This isn't an
+// optional, or a set that wasn't found would allow all of the pool's.
+pub type RequestKinds = from_pool | only(Set<Text>)
+
+// Asks for `count` different items that the member isn't paired with.
+pub data Request {
+  member: Int,
+  count: Count,
+  day: RequestDay = :from_pool,
+  kinds: RequestKinds = :from_pool,
+}
+
+internal fn Request.has_own_limits(self) -> Bool { @day is :on(_) or @kinds is :only(_) }
+
+internal fn Request.day_under(self, rules: Rules) -> Date? {
+  if @day is :on(day) { day } else { rules.day }
+}
+
+// Returns how many tickets the item gets in a pool with these rules, which is 0 if it can't be
+// drawn.
+internal fn Request.tickets_for(self, item: Item, rules: Rules) -> Int {
+  claim result == if @admits(item, rules) { rules.weight_of(item) } else { 0 }
+
+  if not item.is_available_on(@day_under(rules)) { return 0 }
+  if @kinds is :only(kinds) and not kinds.has(item.kind) { return 0 }
+  rules.tickets_while_available(item)
+}
+
+// The claims are written in these terms.
+
+pub spec fn Request.allows_type_of(self, item: Item) -> Bool {
+  if @kinds is :only(kinds) { kinds.has(item.kind) } else { true }
+}
+
+// Both the request and the rules allow the item's type, and it's sure to be available.
+pub spec fn Request.admits(self, item: Item, rules: Rules) -> Bool {
+  @allows_type_of(item)
+    and if @day is :on(day) { Rules { ..rules, day }.admit(item) } else { rules.admit(item) }
+}
