@@ -67,5 +67,8 @@ pub type BadData = relation.BadData
 // How `Pool.new` fails.
 pub type DayNeeded = items.DayNeeded
 
-// How `Pool.draw` fails, apart from passing on a failure of the source of bits.
+// How `Pool.draw` fails if the pool needs a day from every request, and one has none.
+pub type UndatedRequest = request.UndatedRequest
+
+// How else it fails, apart from passing on a failure of the source of bits.
 pub type StuckBits = bits.StuckBits

@@ -95,3 +95,7 @@ pub spec fn Rules.admit(self, item: Item) -> Bool {
 pub spec fn Rules.weight_of(self, item: Item) -> Int {
   if @weighting is :popularity { item.weight } else { 1 }
 }
+
+pub spec fn Rules.weights_of(self, items: [Item]) -> [Int] {
+  items.map(item => if @admit(item) { @weight_of(item) } else { 0 })
+}

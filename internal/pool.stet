@@ -1,11 +1,11 @@
 // Draws absent pairs.
 
 import ./bits { StuckBits, Ticket, every_word_was_tried, random_ticket, tickets_taken }
-import ./items { DayNeeded, Item, Rules }
+import ./items { DayNeeded, Item, Kinds, Rules, Weighting }
 import ./raffle { are_weights, holds }
 import ./relation { Pair, Relation }
 import ./remainder { Remainder }
-import ./request { Count, Request }
+import ./request { Count, Request, UndatedRequest }
 import ./totals { Totals }
 import ./urn { Urn }
 
@@ -26,9 +26,11 @@ pub data Draw { pair: Pair, chance: Chance }
 pub data Sample { member: Int, draws: List<Draw>, shortfall: Count }
 
 // A relation's items as one set of rules weighs them. Drawing doesn't change a pool.
-pub type Pool { relation: Relation, rules: Rules, totals: Totals }
-  claim @totals.weights == @relation.item_list()
-    .map(item => if @rules.admit(item) { @rules.weight_of(item) } else { 0 })
+pub type Pool { relation: Relation, rules: Rules, weights: Weights }
+  claim if @weights is :fixed(totals) { totals.weights == @rules.weights_of(@relation.item_list()) }
+
+// A pool's weights are either fixed by its rules, or depend on a day that every request brings.
+type Weights = fixed(Totals) | by_day
 
 // Takes time in proportion to the number of items, so keep the pool for as long as its rules apply.
 pub fn Pool.new(relation: Relation, rules: Rules) -> Pool fails DayNeeded {
@@ -39,18 +41,8 @@ pub fn Pool.new(relation: Relation, rules: Rules) -> Pool fails DayNeeded {
     items.first_where(item => rules.lack_day_for(item)) is some(first) and first.id == needed.item
   }
 
-  claim if succeeds { result.items() == items }
   claim if succeeds {
-    every request: Request {
-      every position, item in items {
-        result.weights_for(request)[position]
-          == if relation.is_absent(request.member, position) and request.admits(item, rules) {
-            rules.weight_of(item)
-          } else {
-            0
-          }
-      }
-    }
+    result.is_made_from(relation, rules) and not result.needs_days()
   }
 
   weights = relation.item_list().map(item => rules.tickets_for(item))
@@ -59,13 +51,24 @@ pub fn Pool.new(relation: Relation, rules: Rules) -> Pool fails DayNeeded {
     item => if rules.admit(item) { rules.weight_of(item) } else { 0 },
     item => rules.weight_of(item),
   )
-  Pool { relation, rules, totals: Totals.new(weights) }
+  Pool { relation, rules, weights: :fixed(Totals.new(weights)) }
+}
+
+// Makes a pool with no day, even over dated items. Every request to it has to bring one.
+pub fn Pool.with_day_per_request(
+  relation: Relation,
+  weighting: Weighting,
+  kinds: Kinds = :all,
+) -> Pool {
+  claim result.is_made_from(relation, Rules { weighting, kinds }) and result.needs_days()
+
+  Pool { relation, rules: Rules { weighting, kinds }, weights: :by_day }
 }
 
 // Returns a sample for each request, in the same order. Requests are independent, so two for the
 // same member may get the same pair. Each call of `bits` has to return 64 fresh random bits.
 pub fn Pool.draw<E>(self, requests: [Request], bits: fn() -> u64 fails E) -> List<Sample>
-    fails E | StuckBits {
+    fails E | StuckBits | UndatedRequest {
   claim if succeeds {
     result.size == requests.size and @are_right(result, requests)
   }
@@ -74,8 +77,16 @@ pub fn Pool.draw<E>(self, requests: [Request], bits: fn() -> u64 fails E) -> Lis
   claim if succeeds { @were_won_by(result, requests, tickets_taken()) }
   claim if succeeds { every_word_was_tried() }
 
-  // A batch only fails for want of a ticket, so never because of its exclusions or a shortfall.
-  claim fails == (random_ticket failed _)
+  // A batch only fails for want of a day or a ticket, so never because of its exclusions or a
+  // shortfall.
+  claim fails
+    == ((@needs_days() and requests.any(request => request.day is :from_pool))
+      or random_ticket failed _)
+
+  if @weights is :by_day
+      and requests.find_where(request => request.day is :from_pool) is some(position) {
+    fail UndatedRequest { position }
+  }
 
   // A member with many links tends to have many requests, so its exclusions are subtracted once.
   var remainders = Map<Int, Remainder>(), samples = List<Sample>()
@@ -84,23 +95,25 @@ pub fn Pool.draw<E>(self, requests: [Request], bits: fn() -> u64 fails E) -> Lis
     invariant @were_won_by(samples, requests, tickets_taken()) and every_word_was_tried()
     invariant every member, cached in remainders { @is_remainder_for(cached, member) }
 
-    if request.has_own_limits() {
+    if @weights is :fixed(totals) and not request.has_own_limits() {
+      remainder =
+        remainders.get_or_insert_by(request.member, () => @remainder_for(request.member, totals))
+      samples.push(@sample(request, Urn.new(totals, remainder), bits))
+    } else {
       totals = Totals.new(@relation.item_list().map(item => request.tickets_for(item, @rules)))
       remainder = Remainder.new(totals, @relation.runs_for(request.member))
       samples.push(@sample(request, Urn.new(totals, remainder), bits))
-    } else {
-      remainder = remainders.get_or_insert_by(request.member, () => @remainder_for(request.member))
-      samples.push(@sample(request, Urn.new(@totals, remainder), bits))
     }
   }
 
   samples
 }
 
-fn Pool.remainder_for(self, member: Int) -> Remainder {
+fn Pool.remainder_for(self, member: Int, totals: Totals) -> Remainder {
+  proved require totals.weights == @rules.weights_of(@items())
   claim @is_remainder_for(result, member)
 
-  Remainder.new(@totals, @relation.runs_for(member))
+  Remainder.new(totals, @relation.runs_for(member))
 }
 
 fn Pool.sample<E>(self, request: Request, take urn: Urn, bits: fn() -> u64 fails E) -> Sample
@@ -165,8 +178,24 @@ pub spec fn Pool.weights_for(self, request: Request) -> [Int] {
     )
 }
 
+pub spec fn Pool.needs_days(self) -> Bool { @weights is :by_day }
+
+pub spec fn Pool.is_made_from(self, relation: Relation, rules: Rules) -> Bool {
+  @items() == relation.item_list() and every request: Request {
+    every position, item in @items() {
+      @weights_for(request)[position]
+        == if relation.is_absent(request.member, position) and request.admits(item, rules) {
+          rules.weight_of(item)
+        } else {
+          0
+        }
+    }
+  }
+}
+
 spec fn Pool.is_remainder_for(self, remainder: Remainder, member: Int) -> Bool {
-  remainder.all == @totals.weights and remainder.kept == @weights_for(Request { member, count: 0 })
+  remainder.all == @rules.weights_of(@items())
+    and remainder.kept == @weights_for(Request { member, count: 0 })
 }
 
 pub spec fn Pool.are_right(self, samples: [Sample], requests: [Request]) -> Bool {

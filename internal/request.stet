@@ -21,6 +21,16 @@ pub data Request {
   kinds: RequestKinds = :from_pool,
 }
 
+// The pool needs a day from every request. This is the position in the batch of the first that has
+// none, counted from 0.
+pub data UndatedRequest { position: Int }
+
+UndatedRequest is Shown {
+  fn text(self) -> Text {
+    "request {@position} has no day, and the pool needs one from every request"
+  }
+}
+
 internal fn Request.has_own_limits(self) -> Bool { @day is :on(_) or @kinds is :only(_) }
 
 internal fn Request.day_under(self, rules: Rules) -> Date? {

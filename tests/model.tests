@@ -104,6 +104,26 @@ fn model_sample(
   Sample { member, shortfall: request.count - draws.size, draws }
 }
 
+// The pool was made from these items, pairs and rules.
+fn expect_same_samples(
+  pool: Pool,
+  items: [Item],
+  linked: [Pair],
+  rules: Rules,
+  requests: [Request],
+  take source: Source,
+) {
+  expected = requests.map(request => {
+    model_sample(items, linked, rules_for(request, rules), request, edit source)
+  })
+
+  // The package needs exactly the words that the model did, so it didn't retry a draw.
+  var unused = source.words.reversed()
+  samples = pool.draw(requests, () => unused.pop() else panic("a word too many"))
+  expect samples == expected
+  expect unused.is_empty()
+}
+
 fn expect_same_as_model(
   items: [Item],
   known: [Pair],
@@ -113,28 +133,17 @@ fn expect_same_as_model(
   take source: Source,
 ) {
   relation = Relation.new(items, known, held_out)
+  by_day = Pool.with_day_per_request(relation, rules.weighting, rules.kinds)
+  with_days = requests.filter(request => request.day is :on(_))
+  expect_same_samples(by_day, items, known + held_out, rules, with_days, source)
+
   first_dated = items.first_where(item => is_allowed(item, rules) and has_dates(item))
   if rules.day is none and first_dated is some(dated) {
     expect Pool.new(relation, rules) fails DayNeeded { item: dated.id }
     return
   }
 
-  expected = requests.map(
-    request => model_sample(
-      items,
-      known + held_out,
-      rules_for(request, rules),
-      request,
-      edit source,
-    )
-  )
-
-  // The package needs exactly the words that the model did, so it didn't retry a draw.
-  var unused = source.words.reversed()
-  samples =
-    Pool.new(relation, rules).draw(requests, () => unused.pop() else panic("a word too many"))
-  expect samples == expected
-  expect unused.is_empty()
+  expect_same_samples(Pool.new(relation, rules), items, known + held_out, rules, requests, source)
 }
 
 // These days straddle the end of a year.

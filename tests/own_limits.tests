@@ -1,6 +1,6 @@
 // Requests that give their own day and types.
 
-import absent { Count, Item, Pair, Pool, Relation, Request, Rules }
+import absent { Count, DayNeeded, Item, Pair, Pool, Relation, Request, Rules, UndatedRequest }
 import time { Date }
 
 fn day(text: Str) -> Date { Date.parse(text) else panic("not a date") }
@@ -72,4 +72,86 @@ test "a request can say outright that it uses the pool's day and types" {
   request = Request { member: 9, count: 3, day: :from_pool, kinds: :from_pool }
   expect outcomes(Pool.new(catalog(), rules), [request], () => 0)
     == ["3 at 15/20, 4 at 5/5, short by 1"]
+}
+
+fn by_day() -> Pool { Pool.with_day_per_request(catalog(), :popularity) }
+
+// The batch has to use exactly these words.
+fn outcomes_with(pool: Pool, requests: [Request], words: [u64]) -> List<Text> {
+  var unused = words.reversed()
+  answers = outcomes(pool, requests, () => unused.pop() else panic("a word too many"))
+  expect unused.is_empty()
+  answers
+}
+
+test "days come in any order and may repeat, and the words are used in the requests' order" {
+  requests = [
+    dated(9, 2, "2027-02-01"),
+    dated(9, 2, "2027-01-14"),
+    dated(9, 1, "2027-02-01"),
+    dated(9, 1, "2027-01-31"),
+  ]
+
+  expect outcomes_with(by_day(), requests, [47, 30, 50, 7, 29, 69]) == [
+    "4 at 5/50, 3 at 15/45, short by 0",
+    "3 at 15/65, 1 at 50/50, short by 0",
+    "2 at 30/50, short by 0",
+    "4 at 5/70, short by 0",
+  ]
+}
+
+test "known and held-out pairs are excluded on every day" {
+  requests = [
+    dated(7, 2, "2027-01-14"),
+    dated(7, 2, "2027-02-15"),
+    only(["film"], dated(8, 2, "2027-02-15")),
+    only(["film"], dated(7, 2, "2027-02-16")),
+  ]
+
+  expect outcomes(by_day(), requests, () => 0) == [
+    "1 at 50/50, short by 1",
+    "2 at 30/35, 4 at 5/5, short by 0",
+    "3 at 15/15, short by 1",
+    "short by 2",
+  ]
+}
+
+test "the weighting still belongs to the pool" {
+  pool = Pool.with_day_per_request(catalog(), :uniform)
+  requests = [only(["series", "book"], dated(9, 3, "2027-02-01"))]
+  expect outcomes_with(pool, requests, [1, 0]) == ["5 at 1/2, 2 at 1/1, short by 1"]
+}
+
+test "the first request with no day fails the batch, before any word is read" {
+  requests = [
+    dated(9, 1, "2027-02-01"),
+    Request { member: 7, count: 0 },
+    Request { member: 8, count: 1 },
+  ]
+  undated_items = Pool.with_day_per_request(Relation.new([Item { id: 1 }], []), :popularity)
+  pool = each(by_day(), undated_items)
+  expect outcomes_with(pool, requests, []) fails UndatedRequest { position: 1 }
+  expect outcomes_with(pool, [], []).is_empty()
+}
+
+test "merely leaving the pool's day out is still refused" {
+  expect Pool.new(catalog(), Rules { weighting: :popularity }) fails DayNeeded { item: 1 }
+}
+
+test "the calendar's first and last days are like any others" {
+  (first, last) = (day("0000-01-01"), day("9999-12-31"))
+  items: List<Item> = [
+    Item { id: 1, first_day: :on(first), last_day: :on(first) },
+    Item { id: 2, first_day: :on(last), last_day: :on(last) },
+    Item { id: 3 },
+  ]
+
+  pool = Pool.with_day_per_request(Relation.new(items, []), :uniform)
+  requests = ["0000-01-01", "0000-01-02", "9999-12-30", "9999-12-31"].map(text => dated(9, 2, text))
+  expect outcomes(pool, requests, () => 0) == [
+    "1 at 1/2, 3 at 1/1, short by 0",
+    "3 at 1/1, short by 1",
+    "3 at 1/1, short by 1",
+    "2 at 1/2, 3 at 1/1, short by 0",
+  ]
 }

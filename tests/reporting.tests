@@ -1,6 +1,6 @@
 // What a user is shown, apart from the samples.
 
-import absent { BadData, Chance, DayNeeded, StuckBits }
+import absent { BadData, Chance, DayNeeded, StuckBits, UndatedRequest }
 
 test "each failure says what went wrong" {
   expect "{BadData.repeated_item(4)}" == "item 4 is listed twice"
@@ -9,6 +9,8 @@ test "each failure says what went wrong" {
   expect "{BadData.unknown_item(4)}" == "a pair names item 4, which isn't among the items"
   expect "{BadData.weights_too_large}" == "the weights add up to more than 9223372036854775807"
   expect DayNeeded { item: 4 }.text() == "item 4 has availability dates, so the rules need a day"
+  expect UndatedRequest { position: 4 }.text()
+    == "request 4 has no day, and the pool needs one from every request"
   expect StuckBits {}.text() == "the random bits are stuck: 128 words in a row were unusable"
 }
 
