@@ -6,8 +6,9 @@ import ./raffle { are_weights, holds }
 import ./relation { Pair, Relation }
 import ./remainder { Remainder }
 import ./request { Count, Request, UndatedRequest }
+import ./selection { Selection }
 import ./totals { Totals }
-import ./urn { Urn }
+import ./urn { Candidates, Urn }
 
 // The exact fraction weight / total, which isn't reduced. `total` is the weight of all the
 // candidates that were left for this draw, so it leaves out the request's earlier draws.
@@ -98,11 +99,10 @@ pub fn Pool.draw<E>(self, requests: [Request], bits: fn() -> u64 fails E) -> Lis
     if @weights is :fixed(totals) and not request.has_own_limits() {
       remainder =
         remainders.get_or_insert_by(request.member, () => @remainder_for(request.member, totals))
-      samples.push(@sample(request, Urn.new(totals, remainder), bits))
+      samples.push(@sample(request, :remainder(totals, remainder), bits))
     } else {
-      totals = Totals.new(@relation.item_list().map(item => request.tickets_for(item, @rules)))
-      remainder = Remainder.new(totals, @relation.runs_for(request.member))
-      samples.push(@sample(request, Urn.new(totals, remainder), bits))
+      selection = Selection.new(@relation, @rules, request)
+      samples.push(@sample(request, :selection(selection), bits))
     }
   }
 
@@ -116,13 +116,14 @@ fn Pool.remainder_for(self, member: Int, totals: Totals) -> Remainder {
   Remainder.new(totals, @relation.runs_for(member))
 }
 
-fn Pool.sample<E>(self, request: Request, take urn: Urn, bits: fn() -> u64 fails E) -> Sample
-    fails E | StuckBits {
-  spec items = @items()
-  spec weights = @weights_for(request)
-
-  proved require urn.weights == @weights_for(request)
-  claim if succeeds { is_right(result, request, items, weights) }
+fn Pool.sample<E>(
+  self,
+  request: Request,
+  candidates: Candidates,
+  bits: fn() -> u64 fails E,
+) -> Sample fails E | StuckBits {
+  proved require candidates.are_valid() and candidates.weights() == @weights_for(request)
+  claim if succeeds { is_right(result, request, @items(), candidates.weights()) }
   claim fails == (random_ticket failed _)
 
   // Each draw takes one random ticket from among all that are left, and no ticket is thrown away.
@@ -138,10 +139,12 @@ fn Pool.sample<E>(self, request: Request, take urn: Urn, bits: fn() -> u64 fails
 
   // The item in each draw is the one that its ticket won.
   claim if succeeds {
-    are_winners(result.draws, tickets_taken(), 0, items, weights)
+    are_winners(result.draws, tickets_taken(), 0, @items(), candidates.weights())
   }
 
-  var draws = List<Draw>()
+  spec items = @items()
+  spec weights = candidates.weights()
+  var urn = Urn.new(candidates), draws = List<Draw>()
   while draws.size < request.count and urn.total() > 0 {
     invariant urn.weights.size == weights.size and draws.size <= request.count
     invariant random_ticket.calls.size == draws.size and every_word_was_tried()

@@ -58,3 +58,7 @@ pub spec fn Request.admits(self, item: Item, rules: Rules) -> Bool {
   @allows_type_of(item)
     and if @day is :on(day) { Rules { ..rules, day }.admit(item) } else { rules.admit(item) }
 }
+
+pub spec fn Request.weights_of(self, items: [Item], rules: Rules) -> [Int] {
+  items.map(item => if @admits(item, rules) { rules.weight_of(item) } else { 0 })
+}

@@ -39,3 +39,8 @@ pub fn open_runs(take excluded: List<Size>, size: Size) -> List<Run> {
   if start < size { runs.push(Run { start, end: size }) }
   runs
 }
+
+pub fn has_position(runs: [Run], position: Int) -> Bool {
+  later = runs.partition_point(run => run.end <= position)
+  later < runs.size and runs[later].start <= position
+}

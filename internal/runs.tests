@@ -12,3 +12,8 @@ test "no run is empty" {
   expect open_runs([0, 1], 2).is_empty()
   expect open_runs([], 0).is_empty()
 }
+
+test "the runs have just the positions that aren't excluded" {
+  position = each(0..8)
+  expect has_position(open_runs([0, 3, 4, 7], 8), position) == [1, 2, 5, 6].has(position)
+}

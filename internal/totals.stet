@@ -42,11 +42,16 @@ pub fn Totals.total(self) -> Int {
 
 pub fn Totals.holder(self, ticket: Int) -> Holder {
   proved require 0 <= ticket < @weights.sum()
-  claim result.position == holder_of(@weights, ticket) and holds(@weights, result.position, ticket)
-  claim result.weight == @weights[result.position]
-  claim result.offset == ticket - first_ticket(@weights, result.position)
+  claim result.is_for(ticket, @weights)
 
   position = @sums.partition_point(sum => sum <= ticket) - 1
   first = @sums[position]
   Holder { position, weight: @sums[position + 1] - first, offset: ticket - first }
+}
+
+pub spec fn Holder.is_for(self, ticket: Int, weights: [Int]) -> Bool {
+  @position == holder_of(weights, ticket)
+    and holds(weights, @position, ticket)
+    and @weight == weights[@position]
+    and @offset == ticket - first_ticket(weights, @position)
 }

@@ -8,30 +8,53 @@ import ./raffle {
 }
 import ./remainder { Remainder }
 import ./rope { Rope }
+import ./selection { Selection }
 import ./totals { Holder, Totals }
 
+// A request's candidates, before any of them is drawn.
+pub type Candidates = remainder(read Totals, read Remainder) | selection(read Selection)
+
+fn Candidates.total(self) -> Int {
+  claim result == @weights().sum()
+
+  match self {
+    :remainder(_, remainder) => remainder.total()
+    :selection(selection) => selection.total()
+  }
+}
+
+fn Candidates.holder(self, ticket: Int) -> Holder {
+  proved require @are_valid() and 0 <= ticket < @weights().sum()
+  claim result.is_for(ticket, @weights())
+
+  match self {
+    :remainder(totals, remainder) => {
+      proof keeps_holder(remainder.kept, totals.weights, ticket)
+      totals.holder(remainder.original(ticket))
+    }
+    :selection(selection) => selection.holder(ticket)
+  }
+}
+
 pub type Urn {
-  totals: read Totals,
-  remainder: read Remainder,
-  // The tickets that are left, as the remainder numbers them.
+  candidates: Candidates,
+  // The tickets that are left, as the candidates number them.
   undrawn: Rope,
   // Each position's weight, which is 0 if it's excluded or has been drawn.
   pub readonly weights: ProofOnly<List<Int>>,
 }
-  claim @remainder.all == @totals.weights
-  claim is_subset(@weights, @remainder.kept) and is_subset(@remainder.kept, @remainder.all)
-  claim traces_back(@undrawn.numbers(), @weights, @remainder.kept)
+  claim @candidates.are_valid() and is_subset(@weights, @candidates.weights())
+  claim traces_back(@undrawn.numbers(), @weights, @candidates.weights())
 
-pub fn Urn.new(totals: Totals, remainder: Remainder) -> Urn {
-  proved require remainder.all == totals.weights
-  claim result.weights == remainder.kept
+pub fn Urn.new(candidates: Candidates) -> Urn {
+  proved require candidates.are_valid()
+  claim result.weights == candidates.weights()
 
-  proof tickets_ascend(remainder.kept, 0, 0)
+  proof tickets_ascend(candidates.weights(), 0, 0)
   Urn {
-    totals,
-    remainder,
-    undrawn: Rope.new(remainder.total()),
-    weights: proof_only(remainder.kept),
+    candidates,
+    undrawn: Rope.new(candidates.total()),
+    weights: proof_only(candidates.weights()),
   }
 }
 
@@ -55,13 +78,8 @@ pub fn Urn.take_winner(edit self, ticket: Int) -> Holder {
     and result.weight > 0
   claim @weights == (old @weights).with_item_at(result.position, 0)
 
-  proof keeps_holder(@weights, @remainder.kept, ticket)
-  proof keeps_holder(
-    @remainder.kept,
-    @totals.weights,
-    renumbered(@weights, @remainder.kept, ticket),
-  )
-  winner = @totals.holder(@remainder.original(@undrawn.at(ticket)))
+  proof keeps_holder(@weights, @candidates.weights(), ticket)
+  winner = @candidates.holder(@undrawn.at(ticket))
   prove every position in 0..@weights.size {
     if holds(@weights, position, ticket) { position == winner.position }
   } by {
@@ -70,10 +88,22 @@ pub fn Urn.take_winner(edit self, ticket: Int) -> Holder {
 
   // The winner's tickets are still side by side, so one cut removes them all.
   first = ticket - winner.offset
-  proof cut_traces_back(@undrawn.numbers(), @weights, @remainder.kept, winner.position)
+  proof cut_traces_back(@undrawn.numbers(), @weights, @candidates.weights(), winner.position)
   @undrawn = @undrawn.without(first, first + winner.weight)
   @weights = proof_only(@weights.with_item_at(winner.position, 0))
   winner
+}
+
+pub spec fn Candidates.weights(self) -> [Int] {
+  match self {
+    :remainder(_, remainder) => remainder.kept
+    :selection(selection) => selection.kept
+  }
+}
+
+pub spec fn Candidates.are_valid(self) -> Bool {
+  :remainder(totals, remainder) = self else return true
+  remainder.all == totals.weights and is_subset(remainder.kept, remainder.all)
 }
 
 // Each position has either kept its whole weight or lost it.
