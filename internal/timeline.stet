@@ -1,0 +1,97 @@
+// The blocks' weights on any day.
+//
+// The changes are kept in order of day, with a snapshot of the weights after each stretch of as
+// many changes as there are blocks. So a day's weights take one snapshot and less than a stretch of
+// changes, and the snapshots take one number for each change, however many days there are.
+
+// From this day on, the block is heavier by this weight, which may be negative.
+pub data Change { day: Int, block: Size, weight: Int }
+
+pub type Timeline {
+  pub readonly changes: List<Change>,
+  pub readonly block_count: Size,
+  snapshots: List<Snapshot>,
+}
+  claim are_changes(@changes, @block_count) and @changes.sorted((a, b) => a.day < b.day)
+  claim every snapshot in @snapshots {
+    is_snapshot(snapshot.sums, snapshot.done, @changes, @block_count)
+  }
+
+// The blocks' weights after the first `done` changes.
+data Snapshot { done: Size, sums: List<Int> }
+
+// The changes may come in any order.
+pub fn Timeline.new(take changes: List<Change>, block_count: Size) -> Timeline {
+  proved require are_changes(changes, block_count)
+  claim is_permutation(result.changes, old changes) and result.block_count == block_count
+
+  changes.sort_by_int(change => change.day)
+  Timeline { snapshots: snapshots_of(changes, block_count), changes, block_count }
+}
+
+// Adds each block's weight on this day to its sum.
+pub fn Timeline.add_weights(self, day: Int, edit sums: List<Int>) {
+  proved require sums.size == @block_count
+  proved require every sum in sums { 0 <= sum <= Int.max_value() - gain(@changes) }
+  claim sums.size == @block_count
+  claim every block, sum in sums { sum == (old sums)[block] + weight_on(day, block, @changes) }
+
+  end = @changes.partition_point(change => change.day <= day)
+  passed = @snapshots.partition_point(snapshot => snapshot.done <= end)
+
+  var start: Size = 0
+  if passed > 0 {
+    snapshot = @snapshots[passed - 1]
+    for block, sum in snapshot.sums { sums[block] += sum }
+    start = snapshot.done
+  }
+
+  for done in start..end {
+    change = @changes[done]
+    sums[change.block] += change.weight
+  }
+}
+
+fn snapshots_of(changes: [Change], block_count: Size) -> List<Snapshot> {
+  proved require are_changes(changes, block_count)
+  claim every snapshot in result {
+    is_snapshot(snapshot.sums, snapshot.done, changes, block_count)
+  }
+
+  // Every item may have a type of its own, so a short timeline mustn't take time for each block.
+  if changes.size < block_count { return [] }
+
+  var snapshots = List<Snapshot>(), sums = List.filled(block_count, 0)
+  for done, change in changes {
+    sums[change.block] += change.weight
+    if (done + 1) % block_count == 0 { snapshots.push(Snapshot { done: done + 1, sums }) }
+  }
+
+  snapshots
+}
+
+// The claims are written in these terms.
+
+pub spec fn weight_on(day: Int, block: Int, changes: [Change]) -> Int {
+  changes.sum(change => if change.day <= day and change.block == block { change.weight } else { 0 })
+}
+
+pub spec fn gain(changes: [Change]) -> Int { changes.sum(change => max(change.weight, 0)) }
+
+pub spec fn loss(changes: [Change]) -> Int { changes.sum(change => max(-change.weight, 0)) }
+
+// No sum of these changes overflows, in any order.
+pub spec fn are_changes(changes: [Change], block_count: Int) -> Bool {
+  loss(changes) <= gain(changes) <= Int.max_value()
+    and every change in changes { change.block < block_count }
+}
+
+spec fn net_weight(block: Int, changes: [Change]) -> Int {
+  changes.sum(change => if change.block == block { change.weight } else { 0 })
+}
+
+spec fn is_snapshot(sums: [Int], done: Int, changes: [Change], block_count: Int) -> Bool {
+  0 <= done <= changes.size
+    and sums.size == block_count
+    and every block, sum in sums { sum == net_weight(block, changes[..done]) }
+}
