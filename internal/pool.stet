@@ -1,6 +1,7 @@
 // Draws absent pairs.
 
 import ./bits { StuckBits, Ticket, every_word_was_tried, random_ticket, tickets_taken }
+import ./index { Index }
 import ./items { DayNeeded, Item, Kinds, Rules, Weighting }
 import ./raffle { are_weights, holds }
 import ./relation { Pair, Relation }
@@ -31,7 +32,7 @@ pub type Pool { relation: Relation, rules: Rules, weights: Weights }
   claim if @weights is :fixed(totals) { totals.weights == @rules.weights_of(@relation.item_list()) }
 
 // A pool's weights are either fixed by its rules, or depend on a day that every request brings.
-type Weights = fixed(Totals) | by_day
+type Weights = fixed(Totals) | by_day(Index)
 
 // Takes time in proportion to the number of items, so keep the pool for as long as its rules apply.
 pub fn Pool.new(relation: Relation, rules: Rules) -> Pool fails DayNeeded {
@@ -55,7 +56,8 @@ pub fn Pool.new(relation: Relation, rules: Rules) -> Pool fails DayNeeded {
   Pool { relation, rules, weights: :fixed(Totals.new(weights)) }
 }
 
-// Makes a pool with no day, even over dated items. Every request to it has to bring one.
+// Makes a pool with no day, even over dated items. Every request to it has to bring one. It indexes
+// the items by type and day, so keep the pool for all of your batches.
 pub fn Pool.with_day_per_request(
   relation: Relation,
   weighting: Weighting,
@@ -63,7 +65,8 @@ pub fn Pool.with_day_per_request(
 ) -> Pool {
   claim result.is_made_from(relation, Rules { weighting, kinds }) and result.needs_days()
 
-  Pool { relation, rules: Rules { weighting, kinds }, weights: :by_day }
+  rules = Rules { weighting, kinds }
+  Pool { relation, rules, weights: :by_day(Index.new(relation.item_list(), rules)) }
 }
 
 // Returns a sample for each request, in the same order. Requests are independent, so two for the
@@ -84,7 +87,7 @@ pub fn Pool.draw<E>(self, requests: [Request], bits: fn() -> u64 fails E) -> Lis
     == ((@needs_days() and requests.any(request => request.day is :from_pool))
       or random_ticket failed _)
 
-  if @weights is :by_day
+  if @weights is :by_day(_)
       and requests.find_where(request => request.day is :from_pool) is some(position) {
     fail UndatedRequest { position }
   }
@@ -101,12 +104,16 @@ pub fn Pool.draw<E>(self, requests: [Request], bits: fn() -> u64 fails E) -> Lis
         remainders.get_or_insert_by(request.member, () => @remainder_for(request.member, totals))
       samples.push(@sample(request, :remainder(totals, remainder), bits))
     } else {
-      selection = Selection.new(@relation, @rules, request)
+      selection = Selection.new(@relation, @rules, request, @index())
       samples.push(@sample(request, :selection(selection), bits))
     }
   }
 
   samples
+}
+
+fn Pool.index(self) -> read Index? {
+  if @weights is :by_day(index) { index } else { none }
 }
 
 fn Pool.remainder_for(self, member: Int, totals: Totals) -> Remainder {
@@ -181,7 +188,7 @@ pub spec fn Pool.weights_for(self, request: Request) -> [Int] {
     )
 }
 
-pub spec fn Pool.needs_days(self) -> Bool { @weights is :by_day }
+pub spec fn Pool.needs_days(self) -> Bool { @weights is :by_day(_) }
 
 pub spec fn Pool.is_made_from(self, relation: Relation, rules: Rules) -> Bool {
   @items() == relation.item_list() and every request: Request {

@@ -44,3 +44,15 @@ pub fn has_position(runs: [Run], position: Int) -> Bool {
   later = runs.partition_point(run => run.end <= position)
   later < runs.size and runs[later].start <= position
 }
+
+// Returns the positions below `size` that the runs leave out. Some of these runs may be empty.
+pub fn gaps_between(runs: [Run], size: Size) -> List<Run> {
+  var gaps = List<Run>(), start: Size = 0
+  for run in runs {
+    gaps.push(Run { start, end: run.start })
+    start = run.end
+  }
+
+  gaps.push(Run { start, end: size })
+  gaps
+}

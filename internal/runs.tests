@@ -17,3 +17,10 @@ test "the runs have just the positions that aren't excluded" {
   position = each(0..8)
   expect has_position(open_runs([0, 3, 4, 7], 8), position) == [1, 2, 5, 6].has(position)
 }
+
+test "the gaps have just the positions that are excluded" (excluded: List<u8>) {
+  gaps = gaps_between(open_runs(excluded.map(position => Size(position)), 256), 256)
+  for position in 0..256 {
+    expect has_position(gaps, position) == excluded.has(u8(position))
+  }
+}

@@ -2,12 +2,13 @@
 // pool that's made for the request, but only the blocks' cumulative weights are worked out.
 
 import ./blocks { Blocks }
+import ./index { Index }
 import ./items { Item, Rules }
 import ./raffle { are_weights, first_ticket, holder_of, holds }
 import ./relation { Relation }
 import ./remainder { is_masked }
 import ./request { Request }
-import ./runs { Run, are_runs, has_position, is_open }
+import ./runs { Run, are_runs, gaps_between, has_position, is_open }
 import ./totals { Holder, Totals }
 
 pub type Selection {
@@ -24,11 +25,24 @@ pub type Selection {
     and is_masked(@kept, @request.weights_of(@items, @rules), @runs)
   claim @blocks.cover(@items.size) and @blocks.are_sums(@block_totals.weights, @kept)
 
-pub fn Selection.new(relation: Relation, rules: Rules, request: Request) -> Selection {
+// With an index, this visits the member's links or its non-links, whichever are fewer. Without one,
+// it visits all of its non-links.
+pub fn Selection.new(
+  relation: Relation,
+  rules: Rules,
+  request: Request,
+  index: read Index?,
+) -> Selection {
   items = relation.item_list()
   runs = relation.runs_for(request.member)
   blocks = Blocks.new(items.size)
-  sums = weigh(runs, items, rules, request, blocks)
+  sums = if index is some(found) and runs.sum(run => run.end - run.start) > items.size / 2 {
+    all = found.weigh(request, rules)
+    linked = weigh(gaps_between(runs, items.size), items, rules, request, blocks)
+    List.filled_by(blocks.count, block => all[block] - linked[block])
+  } else {
+    weigh(runs, items, rules, request, blocks)
+  }
 
   spec kept = masked(request.weights_of(items, rules), runs)
   Selection {

@@ -7,7 +7,8 @@ test "every ticket has the holder that it would if all the items were weighed" {
   relation = Relation.new(items, known)
   rules = Rules { weighting: :popularity }
   request = Request { member: 7, count: 1, kinds: :only(Set.of(["type 0"])) }
-  selection = Selection.new(relation, rules, request)
+  index = each(none, some(Index.new(items, rules)))
+  selection = Selection.new(relation, rules, request, index)
 
   totals = Totals.new(items.map(item => if item.kind == "type 0" and item.id % 5 != 2 {
     item.weight
