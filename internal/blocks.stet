@@ -8,7 +8,7 @@ pub type Blocks { pub readonly size: Size, pub readonly count: Size } where @siz
 pub fn Blocks.new(item_count: Size) -> Blocks {
   claim result.cover(item_count)
 
-  size = item_count.isqrt() / 4 + 1
+  size = max(item_count.isqrt() / 2, 1)
   Blocks { size, count: item_count.ceil_div(size) }
 }
 

@@ -1,5 +1,6 @@
 import time { Date }
-import ./request { RequestKinds }
+import ./items { Item, Rules }
+import ./request { Request, RequestKinds }
 
 fn january(day: Int) -> Date { Date.of(2027, 1, day) else panic("not a date") }
 
@@ -18,8 +19,9 @@ fn weights_in_january(day: Int, kinds: RequestKinds) -> List<Int> {
     day: january(1),
   }
 
-  Index.new(items, rules)
-    .weigh(Request { member: 7, count: 1, day: :on(january(day)), kinds }, rules)
+  index = Index.new(Catalog.new(items, rules))
+  request = Request { member: 7, count: 1, day: :on(january(day)), kinds }
+  index.weigh(index.catalog.filter_for(request, rules))
 }
 
 test "an item counts from its first day to its last" {

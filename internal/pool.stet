@@ -1,6 +1,7 @@
 // Draws absent pairs.
 
 import ./bits { StuckBits, Ticket, every_word_was_tried, random_ticket, tickets_taken }
+import ./catalog { Catalog }
 import ./index { Index }
 import ./items { DayNeeded, Item, Kinds, Rules, Weighting }
 import ./raffle { are_weights, holds }
@@ -32,7 +33,7 @@ pub type Pool { relation: Relation, rules: Rules, weights: Weights }
   claim if @weights is :fixed(totals) { totals.weights == @rules.weights_of(@relation.item_list()) }
 
 // A pool's weights are either fixed by its rules, or depend on a day that every request brings.
-type Weights = fixed(Totals) | by_day(Index)
+type Weights = fixed(Totals) | by_day(Frozen<Index>)
 
 // Takes time in proportion to the number of items, so keep the pool for as long as its rules apply.
 pub fn Pool.new(relation: Relation, rules: Rules) -> Pool fails DayNeeded {
@@ -66,7 +67,11 @@ pub fn Pool.with_day_per_request(
   claim result.is_made_from(relation, Rules { weighting, kinds }) and result.needs_days()
 
   rules = Rules { weighting, kinds }
-  Pool { relation, rules, weights: :by_day(Index.new(relation.item_list(), rules)) }
+  Pool { relation, rules, weights: :by_day(index_of(relation, rules)) }
+}
+
+fn index_of(relation: Relation, rules: Rules) -> Frozen<Index> {
+  Frozen.of(Index.new(Catalog.new(relation.item_list(), rules)))
 }
 
 // Returns a sample for each request, in the same order. Requests are independent, so two for the
@@ -92,6 +97,8 @@ pub fn Pool.draw<E>(self, requests: [Request], bits: fn() -> u64 fails E) -> Lis
     fail UndatedRequest { position }
   }
 
+  batch_index = @index_for(requests)
+
   // A member with many links tends to have many requests, so its exclusions are subtracted once.
   var remainders = Map<Int, Remainder>(), samples = List<Sample>()
   for done, request in requests {
@@ -103,17 +110,29 @@ pub fn Pool.draw<E>(self, requests: [Request], bits: fn() -> u64 fails E) -> Lis
       remainder =
         remainders.get_or_insert_by(request.member, () => @remainder_for(request.member, totals))
       samples.push(@sample(request, :remainder(totals, remainder), bits))
-    } else {
-      selection = Selection.new(@relation, @rules, request, @index())
+    } else if batch_index is some(index) {
+      filter = index.catalog.filter_for(request, @rules)
+      selection = Selection.new(index, filter, @relation.runs_for(request.member))
       samples.push(@sample(request, :selection(selection), bits))
+    } else {
+      totals = Totals.new(@relation.item_list().map(item => request.tickets_for(item, @rules)))
+      remainder = Remainder.new(totals, @relation.runs_for(request.member))
+      samples.push(@sample(request, :remainder(totals, remainder), bits))
     }
   }
 
   samples
 }
 
-fn Pool.index(self) -> read Index? {
-  if @weights is :by_day(index) { index } else { none }
+// Making an index takes about as long as weighing every item this many times.
+const index_cost = 10
+
+// A pool with fixed weights keeps no index, so that users who have no need of one don't pay for it.
+// It makes one for a batch that would be slower without.
+fn Pool.index_for(self, requests: [Request]) -> Frozen<Index>? {
+  if @weights is :by_day(index) { return index }
+  if requests.count(request => request.has_own_limits()) <= index_cost { return none }
+  index_of(@relation, @rules)
 }
 
 fn Pool.remainder_for(self, member: Int, totals: Totals) -> Remainder {

@@ -1,59 +1,36 @@
 // The candidates of a request that has its own day or types. They hold the same tickets as in a
 // pool that's made for the request, but only the blocks' cumulative weights are worked out.
 
-import ./blocks { Blocks }
+import ./catalog { Filter }
 import ./index { Index }
-import ./items { Item, Rules }
 import ./raffle { are_weights, first_ticket, holder_of, holds }
-import ./relation { Relation }
 import ./remainder { is_masked }
-import ./request { Request }
 import ./runs { Run, are_runs, gaps_between, has_position, is_open }
 import ./totals { Holder, Totals }
 
 pub type Selection {
-  items: [Item],
-  rules: read Rules,
-  request: read Request,
+  index: read Index,
+  filter: Filter,
   runs: List<Run>,
-  blocks: Blocks,
   block_totals: Totals,
   // Each position's weight, which is 0 if it isn't a candidate.
   pub readonly kept: ProofOnly<List<Int>>,
 }
-  claim are_runs(@runs, @items.size)
-    and is_masked(@kept, @request.weights_of(@items, @rules), @runs)
-  claim @blocks.cover(@items.size) and @blocks.are_sums(@block_totals.weights, @kept)
 
-// With an index, this visits the member's links or its non-links, whichever are fewer. Without one,
-// it visits all of its non-links.
-pub fn Selection.new(
-  relation: Relation,
-  rules: Rules,
-  request: Request,
-  index: read Index?,
-) -> Selection {
-  items = relation.item_list()
-  runs = relation.runs_for(request.member)
-  blocks = Blocks.new(items.size)
-  sums = if index is some(found) and runs.sum(run => run.end - run.start) > items.size / 2 {
-    all = found.weigh(request, rules)
-    linked = weigh(gaps_between(runs, items.size), items, rules, request, blocks)
-    List.filled_by(blocks.count, block => all[block] - linked[block])
+// Visits the positions that are in the runs or those that aren't, whichever are fewer.
+pub fn Selection.new(index: Index, take filter: Filter, take runs: List<Run>) -> Selection {
+  spec kept = masked(index.catalog.slots.map(slot => filter.tickets_for(slot)), runs)
+
+  size = index.catalog.slots.size
+  sums = if runs.sum(run => run.end - run.start) <= size / 2 {
+    weigh(runs, index, filter)
   } else {
-    weigh(runs, items, rules, request, blocks)
+    all = index.weigh(filter)
+    linked = weigh(gaps_between(runs, size), index, filter)
+    List.filled_by(all.size, block => all[block] - linked[block])
   }
 
-  spec kept = masked(request.weights_of(items, rules), runs)
-  Selection {
-    items,
-    rules,
-    request,
-    runs,
-    blocks,
-    block_totals: Totals.new(sums),
-    kept: proof_only(kept),
-  }
+  Selection { index, filter, runs, block_totals: Totals.new(sums), kept: proof_only(kept) }
 }
 
 pub fn Selection.total(self) -> Int {
@@ -67,9 +44,9 @@ pub fn Selection.holder(self, ticket: Int) -> Holder {
   claim result.is_for(ticket, @kept)
 
   block = @block_totals.holder(ticket)
-  var position = block.position * @blocks.size, offset = block.offset
+  var position = block.position * @index.blocks.size, offset = block.offset
   loop {
-    weight = @request.tickets_for(@items[position], @rules)
+    weight = @filter.tickets_for(@index.catalog.slots[position])
     if weight > 0 and has_position(@runs, position) {
       if offset < weight { return Holder { position, weight, offset } }
       offset -= weight
@@ -79,12 +56,12 @@ pub fn Selection.holder(self, ticket: Int) -> Holder {
   }
 }
 
-// Returns the weight that the request gives to the items of these runs, in each block.
-fn weigh(runs: [Run], items: [Item], rules: Rules, request: Request, blocks: Blocks) -> List<Int> {
-  var sums = List.filled(blocks.count, 0)
+// Returns the weight that the filter gives to the positions of these runs, in each block.
+fn weigh(runs: [Run], index: Index, filter: Filter) -> List<Int> {
+  var sums = List.filled(index.blocks.count, 0)
   for run in runs {
     for position in run.start..run.end {
-      sums[position / blocks.size] += request.tickets_for(items[position], rules)
+      sums[position / index.blocks.size] += filter.tickets_for(index.catalog.slots[position])
     }
   }
 

@@ -1,16 +1,22 @@
-import ./relation { Pair }
+import ./catalog { Catalog }
+import ./items { Item, Rules }
+import ./request { Request }
+import ./runs { open_runs }
 
 test "every ticket has the holder that it would if all the items were weighed" {
   size = each(0, 1, 99, 100)
   items = List.filled_by(size, id => Item { id, weight: id % 4, kind: "type {id / 7 % 2}" })
-  known = items.filter(item => item.id % 5 == 2).map(item => Pair { member: 7, item: item.id })
-  relation = Relation.new(items, known)
+
+  // The member is linked to this many in every five items.
+  links = each(0..=5)
+  excluded = items.filter(item => item.id % 5 < links).map(item => Size(item.id))
   rules = Rules { weighting: :popularity }
   request = Request { member: 7, count: 1, kinds: :only(Set.of(["type 0"])) }
-  index = each(none, some(Index.new(items, rules)))
-  selection = Selection.new(relation, rules, request, index)
+  index = Index.new(Catalog.new(items, rules))
+  selection =
+    Selection.new(index, index.catalog.filter_for(request, rules), open_runs(excluded, size))
 
-  totals = Totals.new(items.map(item => if item.kind == "type 0" and item.id % 5 != 2 {
+  totals = Totals.new(items.map(item => if item.kind == "type 0" and item.id % 5 >= links {
     item.weight
   } else {
     0

@@ -94,6 +94,15 @@ fn check_by_groups(relation: Relation, links: [Link], samples: [Sample], stride:
   (Clock.monotonic() - start) * stride
 }
 
+// The requests get the same samples from a pool that has a day of its own. Returns how long it
+// took.
+fn check_ordinary_pool(relation: Relation, links: [Link], samples: [Sample]) -> Duration {
+  start = Clock.monotonic()
+  pool = Pool.new(relation, Rules { weighting: :popularity, day: nth_day(0) })
+  if draw_for(links, pool, dated_request) != samples { panic("an ordinary pool got other samples") }
+  Clock.monotonic() - start
+}
+
 pub fn evaluate(stride: Int) {
   var rng = random.new(1)
   relation = make_relation(edit rng)
@@ -114,15 +123,20 @@ pub fn evaluate(stride: Int) {
     panic("threads that share a pool changed each other's samples")
   }
 
+  in_ordinary = check_ordinary_pool(relation, links, samples)
   by_groups = check_by_groups(relation, links, samples, stride)
   :ok(_, _, peak_bytes) = Process.resource_usage() else panic("the peak memory isn't known")
   Console.print("make the pool: {(made - start).ms()} ms")
   Console.print("the pool and one batch: {at_once.ms()} ms")
   Console.print("the pool and batches of 100: {in_batches.ms()} ms")
+  Console.print("an ordinary pool and one batch: {in_ordinary.ms()} ms")
   Console.print("a pool for each day and type: {by_groups.ms()} ms")
   Console.print("peak memory: {peak_bytes / 1_000_000} MB")
 
-  if max(at_once, in_batches) * 10 > by_groups { panic("one pool isn't ten times as fast") }
+  if [at_once, in_batches, in_ordinary].any(took => took * 10 > by_groups) {
+    panic("one pool isn't ten times as fast")
+  }
+
   if peak_bytes > 1_000_000_000 { panic("it took over 1 GB") }
 }
 

@@ -143,7 +143,11 @@ fn expect_same_as_model(
     return
   }
 
-  expect_same_samples(Pool.new(relation, rules), items, known + held_out, rules, requests, source)
+  // An ordinary pool only indexes a batch if many of its requests have their own limits.
+  pool = Pool.new(relation, rules)
+  for size in [min(requests.size, 8), requests.size] {
+    expect_same_samples(pool, items, known + held_out, rules, requests[..size], source)
+  }
 }
 
 // These days straddle the end of a year.
