@@ -1,22 +1,25 @@
 // The package's rules from end to end, in terms of what the user supplied. This file is only here
 // for its proofs, and users can't import it.
 
-import ./absent { Item, Pair, Pool, Relation, Request, Rules, Sample }
+import ./absent { Item, Pair, Pool, Relation, Request, Rules, Sample, UndatedRequest }
 import ./internal/bits { random_ticket, ticket_of, tickets_taken, words_read }
 import ./internal/pool { are_winners, draw_count, is_right }
 import ./internal/relation { are_listed, are_usable, have_distinct_ids, is_among }
 
 pub data OutOfBits {}
 
-// Makes the three calls as a user would, with any words at all as the random bits.
+// Makes the three calls as a user would, with any words at all as the random bits. With
+// `day_per_request`, the pool is one that has no day and needs one from every request.
 pub fn draw_from(
   items: [Item],
   known: [Pair],
   held_out: [Pair],
   rules: Rules,
+  day_per_request: Bool,
   requests: [Request],
   take words: List<u64>,
 ) -> List<Sample> {
+  require rules.day is none or not day_per_request
   claim terminates
 
   // Each request gets as many different candidates as it can, with their exact chances.
@@ -60,8 +63,19 @@ pub fn draw_from(
       and have_distinct_ids(items)
       and are_listed(known, items)
       and are_listed(held_out, items)
-      and not items.any(item => rules.lack_day_for(item))
+      and not (if day_per_request {
+        requests.any(request => request.day is :from_pool)
+      } else {
+        items.any(item => rules.lack_day_for(item))
+      })
       and random_ticket never failed _)
+
+  // If every request has to bring a day, the first that doesn't is named, and no word is read.
+  claim if day_per_request
+      and Relation.new returned _
+      and requests.find_where(request => request.day is :from_pool) is some(first) {
+    fails UndatedRequest(undated) and undated.position == first and give_word never called
+  }
 
   // If the user's source fails then they get that failure, and they don't get it otherwise.
   claim (fails OutOfBits) == (give_word failed _)
@@ -77,12 +91,41 @@ pub fn draw_from(
     }
   }
 
-  pool = Pool.new(Relation.new(items, known, held_out), rules)
+  relation = Relation.new(items, known, held_out)
+  pool = if day_per_request {
+    Pool.with_day_per_request(relation, rules.weighting, rules.kinds)
+  } else {
+    Pool.new(relation, rules)
+  }
+
   prove every request: Request {
     pool.weights_for(request) == weights_for(request, items, known, held_out, rules)
   }
 
   pool.draw(requests, () => give_word(edit words))
+}
+
+// A request has the weights that it would in an ordinary pool made for its day, and for the types
+// that both it and its pool allow. By the claims above, the weights and the words decide the rest.
+pub proof fn is_as_in_ordinary_pool(
+  items: [Item],
+  known: [Pair],
+  held_out: [Pair],
+  rules: Rules,
+  request: Request,
+  ordinary: Rules,
+) {
+  require ordinary.weighting == rules.weighting
+  require ordinary.day == if request.day is :on(own) { some(own) } else { rules.day }
+  require every item in items {
+    ordinary.allow_type_of(item)
+      == (rules.allow_type_of(item)
+        and not (request.kinds is :only(kinds) and not kinds.has(item.kind)))
+  }
+
+  spec plain = Request { member: request.member, count: request.count }
+  claim weights_for(request, items, known, held_out, rules)
+    == weights_for(plain, items, known, held_out, ordinary)
 }
 
 // The user's source of bits, which has a name so that claims can follow its calls.

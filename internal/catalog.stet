@@ -1,7 +1,9 @@
 // The items and a request's limits as plain numbers. A request with its own limits weighs thousands
 // of items, and a slot is a quarter of an Item's size and has no text to look up.
 
+import time { Date }
 import ./items { DayLimit, Item, Rules }
+import ./relation { are_usable }
 import ./request { Request }
 
 // An item's tickets while it's available, its type's number, and its days' numbers.
@@ -12,12 +14,18 @@ pub data Filter { day: i32, kinds: List<Bool> }
 
 pub fn Filter.tickets_for(self, slot: Slot) -> Int {
   proved require slot.kind < @kinds.size
+  claim result == @weight_of(slot)
 
   if @kinds[slot.kind] & (slot.first <= @day) & (@day <= slot.last) { slot.weight } else { 0 }
 }
 
 // It has a slot for each item. One whose type the rules forbid has no weight.
 pub type Catalog { pub readonly slots: List<Slot>, kind_numbers: Map<Text, Size> }
+  claim @slots.sum(slot => slot.weight) <= Int.max_value()
+  claim every slot in @slots {
+    slot.weight >= 0 and slot.first <= slot.last and slot.kind < @kind_numbers.size
+  }
+  claim is_numbering(@kind_numbers)
 
 // Every Date's number is between these.
 const earliest = i32.min_value()
@@ -25,8 +33,19 @@ const latest = i32.max_value()
 
 // The rules' day plays no part.
 pub fn Catalog.new(items: [Item], rules: Rules) -> Catalog {
+  proved require are_usable(items)
+  claim result.is_for(items, rules)
+
   var slots = List<Slot>(), kind_numbers = Map<Text, Size>()
-  for item in items {
+  for done, item in items {
+    invariant is_numbering(kind_numbers) and slots.size == done
+    invariant every position, slot in slots {
+      is_slot_for(slot, items[position], rules, kind_numbers)
+    }
+
+    invariant slots.sum(slot => slot.weight)
+      <= if rules.weighting is :uniform { done } else { items[..done].sum(each => each.weight) }
+
     slots.push(Slot {
       weight: rules.tickets_while_available(item),
       kind: kind_numbers.get_or_insert(item.kind, kind_numbers.size),
@@ -41,9 +60,16 @@ pub fn Catalog.new(items: [Item], rules: Rules) -> Catalog {
 pub fn Catalog.kind_count(self) -> Size { @kind_numbers.size }
 
 pub fn Catalog.filter_for(self, request: Request, rules: Rules) -> Filter {
+  claim @is_filter_for(result, request, rules)
+
   var kinds = List.filled(@kind_count(), request.kinds is :from_pool)
   if request.kinds is :only(names) {
     for name in names {
+      invariant kinds.size == @kind_count()
+      invariant every other, number in @kind_numbers {
+        kinds[number] == (names.has(other) and not _rest.has(other))
+      }
+
       if @kind_numbers.get(name) is some(kind) { kinds[kind] = true }
     }
   }
@@ -54,4 +80,68 @@ pub fn Catalog.filter_for(self, request: Request, rules: Rules) -> Filter {
 
 fn number_of(limit: DayLimit, unlimited: i32) -> i32 {
   if limit is :on(day) { i32(day.day_number()) } else { unlimited }
+}
+
+// The claims are written in these terms.
+
+pub spec fn Slot.weight_on(self, day: Int) -> Int {
+  if @first <= day <= @last { @weight } else { 0 }
+}
+
+pub spec fn Filter.weight_of(self, slot: Slot) -> Int {
+  if slot.kind < @kinds.size and @kinds[slot.kind] { slot.weight_on(@day) } else { 0 }
+}
+
+pub spec fn Filter.weights_of(self, slots: [Slot]) -> [Int] { slots.map(slot => @weight_of(slot)) }
+
+pub spec fn Catalog.is_for(self, items: [Item], rules: Rules) -> Bool {
+  @slots.size == items.size
+    and every position, slot in @slots { is_slot_for(slot, items[position], rules, @kind_numbers) }
+}
+
+pub spec fn Catalog.is_filter_for(self, filter: Filter, request: Request, rules: Rules) -> Bool {
+  filter.kinds.size == @kind_numbers.size
+    and (if request.day_under(rules) is some(day) { filter.day == day.day_number() } else { true })
+    and every name, number in @kind_numbers {
+      filter.kinds[number] == if request.kinds is :only(names) { names.has(name) } else { true }
+    }
+}
+
+spec fn is_slot_for(slot: Slot, item: Item, rules: Rules, kind_numbers: Map<Text, Size>) -> Bool {
+  slot.weight == (if rules.allow_type_of(item) { rules.weight_of(item) } else { 0 })
+    and kind_numbers.get(item.kind) is some(number)
+    and slot.kind == number
+    and slot.first == number_of(item.first_day, earliest)
+    and slot.last == number_of(item.last_day, latest)
+}
+
+// Each name has a number of its own, counted from 0.
+spec fn is_numbering(numbers: Map<Text, Size>) -> Bool {
+  every name, number in numbers {
+    number < numbers.size
+      and every other, its_number in numbers { other == name or its_number != number }
+  }
+}
+
+// The filter weighs the slots just as the request weighs the items.
+pub proof fn filter_agrees(
+  catalog: Catalog,
+  filter: Filter,
+  request: Request,
+  items: [Item],
+  rules: Rules,
+) {
+  require catalog.is_for(items, rules), catalog.is_filter_for(filter, request, rules)
+  require request.day is :on(_) or every item in items { not rules.lack_day_for(item) }
+  claim filter.weights_of(catalog.slots) == request.weights_of(items, rules)
+
+  prove every position, item in items {
+    filter.weight_of(catalog.slots[position])
+      == if request.admits(item, rules) { rules.weight_of(item) } else { 0 }
+  } by {
+    if request.day_under(rules) is some(day) {
+      if item.first_day is :on(first) { time.epoch_day_is_monotonic(day, first) }
+      if item.last_day is :on(last) { time.epoch_day_is_monotonic(last, day) }
+    }
+  }
 }

@@ -1,7 +1,7 @@
 // Draws absent pairs.
 
 import ./bits { StuckBits, Ticket, every_word_was_tried, random_ticket, tickets_taken }
-import ./catalog { Catalog }
+import ./catalog { Catalog, filter_agrees }
 import ./index { Index }
 import ./items { DayNeeded, Item, Kinds, Rules, Weighting }
 import ./raffle { are_weights, holds }
@@ -30,7 +30,11 @@ pub data Sample { member: Int, draws: List<Draw>, shortfall: Count }
 
 // A relation's items as one set of rules weighs them. Drawing doesn't change a pool.
 pub type Pool { relation: Relation, rules: Rules, weights: Weights }
-  claim if @weights is :fixed(totals) { totals.weights == @rules.weights_of(@relation.item_list()) }
+  claim if @weights is :fixed(totals) {
+    totals.weights == @rules.weights_of(@relation.item_list())
+      and every item in @relation.item_list() { not @rules.lack_day_for(item) }
+  }
+  claim if @weights is :by_day(index) { index.catalog.is_for(@relation.item_list(), @rules) }
 
 // A pool's weights are either fixed by its rules, or depend on a day that every request brings.
 type Weights = fixed(Totals) | by_day(Frozen<Index>)
@@ -71,6 +75,8 @@ pub fn Pool.with_day_per_request(
 }
 
 fn index_of(relation: Relation, rules: Rules) -> Frozen<Index> {
+  claim result.catalog.is_for(relation.item_list(), rules)
+
   Frozen.of(Index.new(Catalog.new(relation.item_list(), rules)))
 }
 
@@ -92,6 +98,12 @@ pub fn Pool.draw<E>(self, requests: [Request], bits: fn() -> u64 fails E) -> Lis
     == ((@needs_days() and requests.any(request => request.day is :from_pool))
       or random_ticket failed _)
 
+  // The first request that lacks a day is named, before any word is read.
+  claim if @needs_days()
+      and requests.find_where(request => request.day is :from_pool) is some(first) {
+    fails UndatedRequest(undated) and undated.position == first and random_ticket never called
+  }
+
   if @weights is :by_day(_)
       and requests.find_where(request => request.day is :from_pool) is some(position) {
     fail UndatedRequest { position }
@@ -107,16 +119,15 @@ pub fn Pool.draw<E>(self, requests: [Request], bits: fn() -> u64 fails E) -> Lis
     invariant every member, cached in remainders { @is_remainder_for(cached, member) }
 
     if @weights is :fixed(totals) and not request.has_own_limits() {
-      remainder =
-        remainders.get_or_insert_by(request.member, () => @remainder_for(request.member, totals))
+      proof plain_requests_agree(self, request)
+      remainder = remainders.get_or_insert_by(request.member, () => @remainder_for(request, totals))
       samples.push(@sample(request, :remainder(totals, remainder), bits))
     } else if batch_index is some(index) {
-      filter = index.catalog.filter_for(request, @rules)
-      selection = Selection.new(index, filter, @relation.runs_for(request.member))
+      selection = @selection_for(request, index)
       samples.push(@sample(request, :selection(selection), bits))
     } else {
-      totals = Totals.new(@relation.item_list().map(item => request.tickets_for(item, @rules)))
-      remainder = Remainder.new(totals, @relation.runs_for(request.member))
+      totals = @totals_for(request)
+      remainder = @remainder_for(request, totals)
       samples.push(@sample(request, :remainder(totals, remainder), bits))
     }
   }
@@ -130,16 +141,40 @@ const index_cost = 10
 // A pool with fixed weights keeps no index, so that users who have no need of one don't pay for it.
 // It makes one for a batch that would be slower without.
 fn Pool.index_for(self, requests: [Request]) -> Frozen<Index>? {
+  claim if result is some(index) { index.catalog.is_for(@items(), @rules) }
+
   if @weights is :by_day(index) { return index }
   if requests.count(request => request.has_own_limits()) <= index_cost { return none }
   index_of(@relation, @rules)
 }
 
-fn Pool.remainder_for(self, member: Int, totals: Totals) -> Remainder {
-  proved require totals.weights == @rules.weights_of(@items())
-  claim @is_remainder_for(result, member)
+fn Pool.selection_for(self, request: Request, index: Index) -> Selection {
+  proved require index.catalog.is_for(@items(), @rules)
+  proved require request.day is :on(_) or not @needs_days()
+  claim result.kept == @weights_for(request)
 
-  Remainder.new(totals, @relation.runs_for(member))
+  filter = index.catalog.filter_for(request, @rules)
+  proof filter_agrees(index.catalog, filter, request, @items(), @rules)
+  Selection.new(index, filter, @relation.runs_for(request.member))
+}
+
+fn Pool.totals_for(self, request: Request) -> Totals {
+  claim result.weights == request.weights_of(@items(), @rules)
+
+  weights = @relation.item_list().map(item => request.tickets_for(item, @rules))
+  proof sum_le(
+    @items(),
+    item => if request.admits(item, @rules) { @rules.weight_of(item) } else { 0 },
+    item => @rules.weight_of(item),
+  )
+  Totals.new(weights)
+}
+
+fn Pool.remainder_for(self, request: Request, totals: Totals) -> Remainder {
+  proved require totals.weights == request.weights_of(@items(), @rules)
+  claim result.all == totals.weights and result.kept == @weights_for(request)
+
+  Remainder.new(totals, @relation.runs_for(request.member))
 }
 
 fn Pool.sample<E>(
@@ -326,4 +361,11 @@ pub spec fn is_drawn(draws: [Draw], id: Int) -> Bool {
 proof fn candidates_have_tickets(weights: [Int]) {
   require are_weights(weights)
   claim candidate_count(weights) <= weights.sum()
+}
+
+// A request with no limits of its own has weights that only depend on its member.
+proof fn plain_requests_agree(pool: Pool, request: Request) {
+  require not request.has_own_limits()
+  claim request.weights_of(pool.items(), pool.rules) == pool.rules.weights_of(pool.items())
+  claim pool.weights_for(request) == pool.weights_for(Request { member: request.member, count: 0 })
 }

@@ -41,18 +41,49 @@ pub fn open_runs(take excluded: List<Size>, size: Size) -> List<Run> {
 }
 
 pub fn has_position(runs: [Run], position: Int) -> Bool {
+  proved require are_runs(runs, Int.max_value())
+  claim result == is_open(runs, position)
+
   later = runs.partition_point(run => run.end <= position)
   later < runs.size and runs[later].start <= position
 }
 
 // Returns the positions below `size` that the runs leave out. Some of these runs may be empty.
 pub fn gaps_between(runs: [Run], size: Size) -> List<Run> {
+  proved require are_runs(runs, size)
+  claim are_runs(result, size)
+  claim every position in 0..size { is_open(result, position) == not is_open(runs, position) }
+
   var gaps = List<Run>(), start: Size = 0
-  for run in runs {
+  for done, run in runs {
+    invariant start == end_before(runs, done)
+    invariant are_runs(gaps, start)
+    invariant every other in 0..start { is_open(gaps, other) == not is_open(runs, other) }
+
     gaps.push(Run { start, end: run.start })
     start = run.end
   }
 
   gaps.push(Run { start, end: size })
   gaps
+}
+
+pub fn position_count(runs: [Run]) -> Int {
+  proved require are_runs(runs, Int.max_value())
+
+  var count = 0
+  for done, run in runs {
+    invariant 0 <= count <= end_before(runs, done)
+
+    count += run.end - run.start
+  }
+
+  count
+}
+
+// Where the runs before this index end.
+pub spec fn end_before(runs: [Run], index: Int) -> Int {
+  require 0 <= index <= runs.size
+
+  if index == 0 { 0 } else { runs[index - 1].end }
 }

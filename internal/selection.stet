@@ -1,11 +1,12 @@
 // The candidates of a request that has its own day or types. They hold the same tickets as in a
 // pool that's made for the request, but only the blocks' cumulative weights are worked out.
 
-import ./catalog { Filter }
+import ./blocks { block_adds_up, block_is_part, blocks_line_up, sums_skip_gap }
+import ./catalog { Catalog, Filter }
 import ./index { Index }
-import ./raffle { are_weights, first_ticket, holder_of, holds }
+import ./raffle { are_weights, first_ticket, has_one_holder }
 import ./remainder { is_masked }
-import ./runs { Run, are_runs, gaps_between, has_position, is_open }
+import ./runs { Run, are_runs, end_before, gaps_between, has_position, is_open, position_count }
 import ./totals { Holder, Totals }
 
 pub type Selection {
@@ -16,26 +17,50 @@ pub type Selection {
   // Each position's weight, which is 0 if it isn't a candidate.
   pub readonly kept: ProofOnly<List<Int>>,
 }
+  claim @filter.kinds.size == @index.catalog.kind_count()
+    and are_runs(@runs, @index.catalog.slots.size)
+  claim is_masked(@kept, @filter.weights_of(@index.catalog.slots), @runs)
+  claim @index.blocks.are_sums(@block_totals.weights, @kept)
 
 // Visits the positions that are in the runs or those that aren't, whichever are fewer.
 pub fn Selection.new(index: Index, take filter: Filter, take runs: List<Run>) -> Selection {
-  spec kept = masked(index.catalog.slots.map(slot => filter.tickets_for(slot)), runs)
+  proved require filter.kinds.size == index.catalog.kind_count()
+    and are_runs(runs, index.catalog.slots.size)
+  claim is_masked(result.kept, (old filter).weights_of(index.catalog.slots), old runs)
+
+  spec weights = filter.weights_of(index.catalog.slots)
+  spec kept = masked(weights, runs)
+  proof masked_fits(index.catalog, filter, runs)
+  prove every block in 0..index.blocks.count {
+    0 <= index.blocks.weight_before(kept.size, block, kept) <= Int.max_value()
+  } by {
+    block_is_part(index.blocks, kept.size, block, kept)
+  }
 
   size = index.catalog.slots.size
-  sums = if runs.sum(run => run.end - run.start) <= size / 2 {
+  sums = if position_count(runs) <= size / 2 {
     weigh(runs, index, filter)
   } else {
     all = index.weigh(filter)
-    linked = weigh(gaps_between(runs, size), index, filter)
+    gaps = gaps_between(runs, size)
+    linked = weigh(gaps, index, filter)
+    prove every block in 0..all.size {
+      all[block] - linked[block] == index.blocks.weight_before(size, block, kept)
+    } by {
+      block_adds_up(index.blocks, size, block, weights, kept, masked(weights, gaps))
+    }
+
     List.filled_by(all.size, block => all[block] - linked[block])
   }
 
+  proof blocks_line_up(index.blocks, sums, kept, sums.size)
   Selection { index, filter, runs, block_totals: Totals.new(sums), kept: proof_only(kept) }
 }
 
 pub fn Selection.total(self) -> Int {
   claim result == @kept.sum()
 
+  proof blocks_line_up(@index.blocks, @block_totals.weights, @kept, @index.blocks.count)
   @block_totals.total()
 }
 
@@ -43,12 +68,23 @@ pub fn Selection.holder(self, ticket: Int) -> Holder {
   proved require 0 <= ticket < @kept.sum()
   claim result.is_for(ticket, @kept)
 
+  proof blocks_line_up(@index.blocks, @block_totals.weights, @kept, @index.blocks.count)
   block = @block_totals.holder(ticket)
+  proof blocks_line_up(@index.blocks, @block_totals.weights, @kept, block.position)
   var position = block.position * @index.blocks.size, offset = block.offset
   loop {
+    invariant 0 <= position < @kept.size
+      and offset >= 0
+      and first_ticket(@kept, position) + offset == ticket
+    decreases @index.catalog.slots.size - position
+
     weight = @filter.tickets_for(@index.catalog.slots[position])
     if weight > 0 and has_position(@runs, position) {
-      if offset < weight { return Holder { position, weight, offset } }
+      if offset < weight {
+        proof has_one_holder(@kept, position, ticket)
+        return Holder { position, weight, offset }
+      }
+
       offset -= weight
     }
 
@@ -58,17 +94,41 @@ pub fn Selection.holder(self, ticket: Int) -> Holder {
 
 // Returns the weight that the filter gives to the positions of these runs, in each block.
 fn weigh(runs: [Run], index: Index, filter: Filter) -> List<Int> {
-  var sums = List.filled(index.blocks.count, 0)
-  for run in runs {
+  proved require filter.kinds.size == index.catalog.kind_count()
+    and are_runs(runs, index.catalog.slots.size)
+  spec kept = masked(filter.weights_of(index.catalog.slots), runs)
+  claim index.blocks.are_sums(result, kept)
+
+  blocks = index.blocks
+  proof masked_fits(index.catalog, filter, runs)
+  var sums = List.filled(blocks.count, 0)
+  for done, run in runs {
+    invariant blocks.are_sums_before(end_before(runs, done), sums, kept)
+
+    proof sums_skip_gap(blocks, end_before(runs, done), run.start, sums, kept)
     for position in run.start..run.end {
-      sums[position / index.blocks.size] += filter.tickets_for(index.catalog.slots[position])
+      invariant blocks.are_sums_before(position, sums, kept)
+
+      proof block_is_part(blocks, position + 1, position / blocks.size, kept)
+      prove kept[position] == filter.weight_of(index.catalog.slots[position])
+      sums[position / blocks.size] += filter.tickets_for(index.catalog.slots[position])
     }
   }
 
+  proof sums_skip_gap(blocks, end_before(runs, runs.size), kept.size, sums, kept)
   sums
 }
 
 spec fn masked(weights: [Int], runs: [Run]) -> [Int] {
   range_list(0, weights.size)
     .map(position => if is_open(runs, position) { weights[position] } else { 0 })
+}
+
+proof fn masked_fits(catalog: Catalog, filter: Filter, runs: [Run]) {
+  spec weights = filter.weights_of(catalog.slots)
+  claim is_masked(masked(weights, runs), weights, runs)
+    and masked(weights, runs).sum() <= Int.max_value()
+
+  prove weights.sum() <= catalog.slots.sum(slot => slot.weight)
+  prove masked(weights, runs).sum() <= weights.sum()
 }

@@ -23,7 +23,13 @@ data Snapshot { done: Size, sums: List<Int> }
 // The changes may come in any order.
 pub fn Timeline.new(take changes: List<Change>, block_count: Size) -> Timeline {
   proved require are_changes(changes, block_count)
-  claim is_permutation(result.changes, old changes) and result.block_count == block_count
+  claim result.block_count == block_count
+  claim gain(result.changes) == gain(old changes) and loss(result.changes) == loss(old changes)
+  claim every day: Int {
+    every block: Int {
+      weight_on(day, block, result.changes) == weight_on(day, block, old changes)
+    }
+  }
 
   changes.sort_by_int(change => change.day)
   Timeline { snapshots: snapshots_of(changes, block_count), changes, block_count }
@@ -42,13 +48,34 @@ pub fn Timeline.add_weights(self, day: Int, edit sums: List<Int>) {
   var start: Size = 0
   if passed > 0 {
     snapshot = @snapshots[passed - 1]
-    for block, sum in snapshot.sums { sums[block] += sum }
+    for done, weight in snapshot.sums {
+      invariant sums.size == @block_count
+      invariant every block, sum in sums {
+        sum == (old sums)[block] + if block < done { snapshot.sums[block] } else { 0 }
+      }
+
+      proof net_weight_fits(done, @changes, snapshot.done)
+      sums[done] += weight
+    }
+
     start = snapshot.done
   }
 
   for done in start..end {
+    invariant sums.size == @block_count
+    invariant every block, sum in sums {
+      sum == (old sums)[block] + net_weight(block, @changes[..done])
+    }
+
     change = @changes[done]
+    proof net_weight_fits(change.block, @changes, done + 1)
     sums[change.block] += change.weight
+  }
+
+  prove every block in 0..@block_count {
+    weight_on(day, block, @changes) == net_weight(block, @changes[..end])
+  } by {
+    day_is_prefix(day, block, @changes, end)
   }
 }
 
@@ -63,6 +90,12 @@ fn snapshots_of(changes: [Change], block_count: Size) -> List<Snapshot> {
 
   var snapshots = List<Snapshot>(), sums = List.filled(block_count, 0)
   for done, change in changes {
+    invariant is_snapshot(sums, done, changes, block_count)
+    invariant every snapshot in snapshots {
+      is_snapshot(snapshot.sums, snapshot.done, changes, block_count)
+    }
+
+    proof net_weight_fits(change.block, changes, done + 1)
     sums[change.block] += change.weight
     if (done + 1) % block_count == 0 { snapshots.push(Snapshot { done: done + 1, sums }) }
   }
@@ -94,4 +127,20 @@ spec fn is_snapshot(sums: [Int], done: Int, changes: [Change], block_count: Int)
   0 <= done <= changes.size
     and sums.size == block_count
     and every block, sum in sums { sum == net_weight(block, changes[..done]) }
+}
+
+proof fn net_weight_fits(block: Int, changes: [Change], done: Int) {
+  require 0 <= done <= changes.size
+  claim -loss(changes) <= net_weight(block, changes[..done]) <= gain(changes)
+
+  prove -loss(changes[..done]) <= net_weight(block, changes[..done]) <= gain(changes[..done])
+}
+
+proof fn day_is_prefix(day: Int, block: Int, changes: [Change], end: Int) {
+  require 0 <= end <= changes.size
+  require every at, change in changes { (change.day <= day) == (at < end) }
+  claim weight_on(day, block, changes) == net_weight(block, changes[..end])
+
+  prove weight_on(day, block, changes[end..]) == 0
+  prove weight_on(day, block, changes[..end]) == net_weight(block, changes[..end])
 }
