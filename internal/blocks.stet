@@ -44,11 +44,7 @@ pub proof fn block_is_range(blocks: Blocks, end: Int, block: Int, weights: [Int]
     == first_ticket(weights, min((block + 1) * blocks.size, end))
       - first_ticket(weights, min(block * blocks.size, end))
 
-  if end > 0 {
-    block_is_range(blocks, end - 1, block, weights)
-    prove ((end - 1) / blocks.size == block)
-      == (block * blocks.size <= end - 1 < (block + 1) * blocks.size)
-  }
+  if end > 0 { block_is_range(blocks, end - 1, block, weights) }
 }
 
 // A block's first ticket is that of its first position.
@@ -63,6 +59,7 @@ pub proof fn blocks_line_up(blocks: Blocks, sums: [Int], weights: [Int], block: 
   }
 }
 
+// A block weighs no more than all the positions do, so its weight fits wherever theirs does.
 pub proof fn block_is_part(blocks: Blocks, end: Int, block: Int, weights: [Int]) {
   require are_weights(weights), 0 <= end <= weights.size
   decreases end
@@ -74,6 +71,7 @@ pub proof fn block_is_part(blocks: Blocks, end: Int, block: Int, weights: [Int])
   if end > 0 { block_is_part(blocks, end - 1, block, weights) }
 }
 
+// If each position's weight is split in two, then so is each block's.
 pub proof fn block_adds_up(
   blocks: Blocks,
   end: Int,
@@ -91,6 +89,7 @@ pub proof fn block_adds_up(
   if end > 0 { block_adds_up(blocks, end - 1, block, whole, part, rest) }
 }
 
+// Positions that have no weight needn't be visited.
 pub proof fn sums_skip_gap(blocks: Blocks, start: Int, end: Int, sums: [Int], weights: [Int]) {
   require start <= end <= weights.size, blocks.are_sums_before(start, sums, weights)
   require every position in start..end { weights[position] == 0 }

@@ -1,7 +1,6 @@
 // The items and a request's limits as plain numbers. A request with its own limits weighs thousands
 // of items, and a slot is a quarter of an Item's size and has no text to look up.
 
-import time { Date }
 import ./items { DayLimit, Item, Rules }
 import ./relation { are_usable }
 import ./request { Request }
@@ -65,7 +64,6 @@ pub fn Catalog.filter_for(self, request: Request, rules: Rules) -> Filter {
   var kinds = List.filled(@kind_count(), request.kinds is :from_pool)
   if request.kinds is :only(names) {
     for name in names {
-      invariant kinds.size == @kind_count()
       invariant every other, number in @kind_numbers {
         kinds[number] == (names.has(other) and not _rest.has(other))
       }
@@ -134,14 +132,4 @@ pub proof fn filter_agrees(
   require catalog.is_for(items, rules), catalog.is_filter_for(filter, request, rules)
   require request.day is :on(_) or every item in items { not rules.lack_day_for(item) }
   claim filter.weights_of(catalog.slots) == request.weights_of(items, rules)
-
-  prove every position, item in items {
-    filter.weight_of(catalog.slots[position])
-      == if request.admits(item, rules) { rules.weight_of(item) } else { 0 }
-  } by {
-    if request.day_under(rules) is some(day) {
-      if item.first_day is :on(first) { time.epoch_day_is_monotonic(day, first) }
-      if item.last_day is :on(last) { time.epoch_day_is_monotonic(last, day) }
-    }
-  }
 }

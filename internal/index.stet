@@ -68,7 +68,6 @@ pub fn Index.weigh(self, filter: Filter) -> List<Int> {
 
     prove weights_below(filter.kinds.size, filter, slots) == filter.weights_of(slots)
   } else {
-    proof changes_fit(@all.changes, none, slots, @blocks)
     prove weights_on(filter.day, none, slots) == filter.weights_of(slots)
     @all.add_weights(filter.day, edit sums)
   }
@@ -162,8 +161,6 @@ proof fn one_more_slot(
   }
 
   claim are_changes_of(after, kind, position + 1, slots, blocks)
-
-  prove position / blocks.size < blocks.count
 }
 
 proof fn changes_fit(changes: [Change], kind: Int?, slots: [Slot], blocks: Blocks) {

@@ -57,7 +57,8 @@ pub fn gaps_between(runs: [Run], size: Size) -> List<Run> {
   var gaps = List<Run>(), start: Size = 0
   for done, run in runs {
     invariant start == end_before(runs, done)
-    invariant are_runs(gaps, start)
+
+    // The gaps so far have just the positions before `start` that no run has.
     invariant every other in 0..start { is_open(gaps, other) == not is_open(runs, other) }
 
     gaps.push(Run { start, end: run.start })

@@ -132,15 +132,10 @@ spec fn is_snapshot(sums: [Int], done: Int, changes: [Change], block_count: Int)
 proof fn net_weight_fits(block: Int, changes: [Change], done: Int) {
   require 0 <= done <= changes.size
   claim -loss(changes) <= net_weight(block, changes[..done]) <= gain(changes)
-
-  prove -loss(changes[..done]) <= net_weight(block, changes[..done]) <= gain(changes[..done])
 }
 
 proof fn day_is_prefix(day: Int, block: Int, changes: [Change], end: Int) {
   require 0 <= end <= changes.size
   require every at, change in changes { (change.day <= day) == (at < end) }
   claim weight_on(day, block, changes) == net_weight(block, changes[..end])
-
-  prove weight_on(day, block, changes[end..]) == 0
-  prove weight_on(day, block, changes[..end]) == net_weight(block, changes[..end])
 }

@@ -50,7 +50,6 @@ pub fn Urn.new(candidates: Candidates) -> Urn {
   proved require candidates.are_valid()
   claim result.weights == candidates.weights()
 
-  proof tickets_ascend(candidates.weights(), 0, 0)
   Urn {
     candidates,
     undrawn: Rope.new(candidates.total()),
