@@ -32,7 +32,8 @@ demo/main.stet also uses types and dates. Build it with `stet build demo/main.st
 |-|-|-|
 | `Relation.new(items, known, held_out)` | Checks and indexes the data. An `Item` has an `id`, and may have a `weight`, a `kind`, a `first_day` and a `last_day`. | The items and the pairs |
 | `Pool.new(relation, rules)` | Applies `Rules`: a `weighting` of `:uniform` or `:popularity`, and optionally the allowed `kinds` and the `day`. Make one pool for each set of rules, and reuse it. | The items |
-| `pool.draw(requests, bits)` | Returns a `Sample` for each `Request`, with its `draws` and its `shortfall`. Each call of `bits` has to return 64 random bits, and if it fails then so does the batch. | The draws, each of which is logarithmic. Also, once for each member in the batch, the smaller of its links and its non-links |
+| `Pool.with_day_per_request(relation, weighting, kinds)` | Makes a pool with no day, to which every request has to bring one. It indexes the items by type and day. Leaving out `kinds` allows every type. | The items. It takes about ten times as long as `Pool.new` |
+| `pool.draw(requests, bits)` | Returns a `Sample` for each `Request`, with its `draws` and its `shortfall`. A request has a `member` and a `count`, and may have its own `day` and `kinds`. Each call of `bits` has to return 64 random bits, and if it fails then so does the batch. | The draws, each of which is logarithmic. Also, once for each member in the batch, the smaller of its links and its non-links. For a request with its own day or types, see below |
 
 - **Chances** are exact fractions. Each is the item's weight over the weight of the candidates that were left for that draw. It isn't the chance of being somewhere in the sample.
 - **A request never repeats an item.** Requests are independent, so to draw with replacement, make many requests for one pair each.
@@ -43,7 +44,7 @@ demo/main.stet also uses types and dates. Build it with `stet build demo/main.st
 With a million items and 5.5 million pairs, one core took about 1 s to make the relation, 5 ms to make a pool and 0.5 s for each million draws. Drawing a million for a single request took 2.5 s.
 
 ## Giving dates
-An item's `first_day` and `last_day` are each a `DayLimit`, which is `:on(date)` or `:no_limit`. Leaving one out means no limit. Both ends are included, and if an allowed item has a date, the rules need a `day`.
+An item's `first_day` and `last_day` are each a `DayLimit`, which is `:on(date)` or `:no_limit`. Leaving one out means no limit. Both ends are included, and if an allowed item has a date, `Pool.new` needs a `day` in its rules.
 
 A date that may be missing doesn't compile as a limit, so you say what it means. Here a blank means no limit, and any other text that isn't a date is a failure.
 
@@ -68,13 +69,83 @@ The rules' `kinds` are a `Kinds`, which is `:only(set)` or `:all`. Leaving them 
 
 A set that may be missing doesn't compile either. If you look one up, say what a missing key means, as in `kinds: :only(shelves.get(name) else fail UnknownShelf { name })`.
 
+## An evaluation split by time
+Each test link here gets absent pairs that were available on its date, and have the same type as its item.
+
+```stet
+import pairs/absent { Item, Pair, Pool, Relation, Request }
+import random
+import time { Date }
+
+data BadDate { text: Text }
+data Link { pair: Pair, day: Date }
+
+fn date(text: Str) -> Date { Date.parse(text) else fail BadDate { text } }
+
+fn main() {
+  items: List<Item> = [
+    Item { id: 1, kind: "film", weight: 50, last_day: :on(date("2027-01-31")) },
+    Item { id: 2, kind: "series", weight: 30 },
+    Item { id: 3, kind: "film", weight: 15 },
+    Item { id: 4, kind: "film", weight: 5, first_day: :on(date("2027-01-15")) },
+    Item { id: 5, kind: "film", weight: 20, first_day: :on(date("2027-02-01")) },
+  ]
+
+  known = [Pair { member: 7, item: 2 }]
+  test_links = [
+    Link { pair: Pair { member: 7, item: 3 }, day: date("2027-02-10") },
+    Link { pair: Pair { member: 8, item: 1 }, day: date("2027-01-10") },
+  ]
+
+  relation = Relation.new(items, known, test_links.map(link => link.pair))
+  pool = Pool.with_day_per_request(relation, :popularity)
+
+  kinds_by_id = Map.of(items, item => (item.id, item.kind))
+  requests = test_links.map(link => Request {
+    member: link.pair.member,
+    count: 2,
+    day: :on(link.day),
+    kinds: :only(Set.of([kinds_by_id[link.pair.item]])),
+  })
+
+  var rng = random.new(2027)
+  for index, sample in pool.draw(requests, () => rng.next()) {
+    Console.print("member {sample.member} on {test_links[index].day}, short by {sample.shortfall}")
+    for draw in sample.draws { Console.print("  item {draw.pair.item}, with chance {draw.chance}") }
+  }
+}
+```
+```text
+member 7 on 2027-02-10, short by 0
+  item 5, with chance 20/25
+  item 4, with chance 5/5
+member 8 on 2027-01-10, short by 1
+  item 3, with chance 15/15
+```
+
+- **A request's `day`** is a `RequestDay`, which is `:on(date)` or `:from_pool`. A date takes the place of the pool's.
+- **Its `kinds`** are a `RequestKinds`, which is `:only(set)` or `:from_pool`. A set only narrows the pool's types, and an empty one allows none.
+- Both work in any pool, and leaving one out means `:from_pool`. A date or a set that may be missing doesn't compile.
+- In a pool from `with_day_per_request`, a request with no day fails the batch with `UndatedRequest`, before any word is read. Its `position` is that of the first such request, counted from 0.
+
+### What the time grows with
+In a pool from `with_day_per_request`, it doesn't depend on the number of days, the order of the requests or the size of the batches.
+- **Each request** takes time for the square root of the number of items, once for each type that it names, or just once if it uses the pool's. It also takes time for the smaller of its member's links and non-links, and a little for each type that there is.
+- **Each draw** takes time for the square root of the number of items.
+
+A pool from `Pool.new` keeps no index. So a batch that has requests with their own day or types also takes time for all the items: once for each such request, or about ten times if there are more than ten. For many such batches, use `with_day_per_request`.
+
+With a million dated items of 20 types and 2.5 million pairs, making the pool and serving 36,500 shuffled requests for 20 pairs took about 4 s and under 500 MB, in one batch or in batches of 100. A pool for each of their 7,300 days and types took about 200 s on the same machine.
+
 ## What's proved
-These hold for any data and any random words. proved.stet states the first five from the user's data to the samples.
-- A known or held-out pair is never returned, and nor is an item that's unavailable or of a type that isn't allowed.
+These hold for any data and any random words, in both kinds of pool. proved.stet states the first seven from the user's data to the samples.
+- A known or held-out pair is never returned, and nor is an item that's unavailable on the request's day, or of a type that the pool or the request forbids.
 - A request gets as many different items as it asked for, or else all of the member's candidates and the exact shortfall.
 - Each draw takes one ticket, with no retry, and returns the item that holds it. Each candidate that's left holds exactly as many tickets as its weight, and there are no others. The reported chance is that weight over their total.
 - The words from `bits` are tried in order and unchanged, and none is dropped or used twice.
-- Good data gets its samples, unless `bits` fails or is stuck, or the rules lack a day that they need. If `bits` fails, you get its failure.
+- A request has the same candidates, holding the same tickets, as in an ordinary pool made for its day and for the types that both it and its pool allow.
+- Good data gets its samples, unless `bits` fails or is stuck, or the rules or a request lack a day that they need. If `bits` fails, you get its failure.
+- If every request has to bring a day, `UndatedRequest` gives the position of the first that doesn't, and no word is read.
 - A ticket comes from the first usable word, and every ticket comes from the same number of 64-bit words. The bits are called stuck after exactly 128 unusable words in a row.
 - `Relation.new` fails exactly when the data is bad (NOTES.md says what that means), and `Pool.new` exactly when it needs a day. Each names a fault that's really there, and `DayNeeded` names the first item that needs the day.
 - The tree of undrawn tickets stays balanced, whatever order the draws come in.
@@ -86,12 +157,15 @@ The proofs stop in two places.
 
 ## What's only tested
 - The failures' messages, and how a chance is printed or turned into a float.
-- That the tree of undrawn tickets stays small.
-- That a program doesn't compile if it gives a date or a set of types that may be missing as a limit (test/missing_limits.sh), and that the rules' day is the only input that may be none (test/no_optional_inputs.sh).
+- That the tree of undrawn tickets stays small, and so does the index.
+- That this page's programs print what it shows (test/readme.sh).
+- That a program doesn't compile if it gives a date or a set of types that may be missing as a limit of an item, the rules or a request (test/missing_limits.sh), and that the rules' day is the only input that may be none (test/no_optional_inputs.sh).
 
-A plain model that draws slips from a hat also checks the proved rules from outside. It has to give the same pairs, chances and shortfalls from the same words. Its cases include weights that add up to the largest Int, words that are passed over in the middle of a batch, and rules with no day.
+A plain model that draws slips from a hat also checks the proved rules from outside. It has to give the same pairs, chances and shortfalls from the same words. Its cases include weights that add up to the largest Int, words that are passed over in the middle of a batch, rules with no day, and requests with their own days and types in both kinds of pool.
 
 test/scale.stet runs the sizes above and checks the samples. It prints the times, and fails if a batch for a heavily linked member, or one very large request, takes 30 times as long as an ordinary batch. It sets no limit in seconds, since those depend on the machine. It also checks that threads which share a pool get what each would get alone.
+
+test/dated_scale.stet runs the 36,500 requests. It checks their samples against 100 of the 7,300 pools, and scales up the time of those. It fails if one pool isn't ten times as fast, if it takes over 1 GB, or if threads that share the pool get other samples. slow/every_group.stet does the same with all 7,300, and isn't run with the other tests.
 
 ## What's checked at run time
 - That a request's count isn't negative.
