@@ -1,5 +1,9 @@
 # Notes
 
+## Open questions
+- Is it acceptable that a `Request` has two more fields? Programs that build requests and read their fields need no change. But a pattern such as `Request { member, count }` now needs a `..`, and a request can't be the key of a Map or a Set, since it may hold a set. The compiler points out both. Avoiding them would take a second type of request and a second `draw`.
+- Does a pool from `Pool.new` have to be fast for many small batches of requests with their own days or types? It keeps no index, so that programs which use neither are as fast as they were, and so each such batch takes time for all the items. A pool from `Pool.with_day_per_request` is fast for batches of any size.
+
 ## Rules that must always hold
 1. I never get a pair that I listed as known or held out.
 2. I never get an item that's unavailable on my request's day, or whose type either the pool or the request forbids.
