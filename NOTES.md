@@ -1,8 +1,7 @@
 # Notes
 
 ## Open questions
-- Is it acceptable that a `Request` has two more fields? Programs that build requests and read their fields need no change. But a pattern such as `Request { member, count }` now needs a `..`, and a request can't be the key of a Map or a Set, since it may hold a set. The compiler points out both. Avoiding them would take a second type of request and a second `draw`.
-- Does a pool from `Pool.new` have to be fast for many small batches of requests with their own days or types? It keeps no index, so that programs which use neither are as fast as they were, and so each such batch takes time for all the items. A pool from `Pool.with_day_per_request` is fast for batches of any size.
+- What should happen to an item on a request's list to keep if its pair is now known or held out, or it's unavailable on the request's day, or of a forbidden type? The ticket says that a sample begins with the kept items, but rules 1 and 2 say that such an item is never returned, and they come first. So it's left out and doesn't count, and the next on the list or a draw takes its place. Only comparing the sample with the list shows that. The alternative is to fail the batch.
 
 ## Rules that must always hold
 1. I never get a pair that I listed as known or held out.
@@ -12,12 +11,20 @@
 5. If a member has too few candidates, I get them all and I'm told how many are missing. Nothing is repeated or made up to fill the gap.
 6. A date that didn't parse, or a set of types that wasn't found, never lets an item be drawn unless I said that it should.
 7. Each request gets exactly the items, chances and shortfall, and uses exactly the words, that it would from an ordinary pool made for its day and for the types that both it and its pool allow.
+8. No kept item is drawn again for its request, and each drawn item's chance is its exact share of what's left.
+9. A request that keeps nothing gets the same sample from the same words as it did before requests could keep items, and as fast.
 
 ## Other rules
 - A request never repeats an item. Requests are independent, even for one member.
-- A chance is that of one draw, given the request's earlier draws.
+- A chance is that of one draw, given the request's kept items and earlier draws.
+- In any pool, a request may list item ids to keep. Its sample begins with them, in the list's order. Each has the chance 1/1 and uses no word, whatever its weight, even 0. The list affects no other request.
+- Kept items count toward the request's count, and any beyond that are left off. An id that's listed twice counts once, at its first place.
+- An id to keep that isn't among the items fails the batch before any word is read, even if it's beyond the count. The failure gives the first such request's position, counted from 0, and its first such id. A missing day anywhere in the batch is reported first.
+- Keeping an item takes about as long as drawing one.
 - In any pool, a request may give a day, which replaces the pool's, and types, which narrow the pool's. The weighting belongs to the pool.
 - A pool may be made with no day, even over dated items, by saying that every request will bring one. A request that doesn't then fails the batch before any word is read, even if it asks for no pairs or no item has dates. The failure gives the position of the first such request, counted from 0.
+- A pool from `Pool.new` needn't be fast for many small batches of requests with their own days or types. Making one doesn't pay for such requests.
+- `Request` may gain fields, so a pattern on it needs a `..`, and it can't be the key of a Map or a Set.
 - Pairs have no dates, so a known or held-out pair is excluded on every day.
 - A relation is directed. If (1, 2) is known, (2, 1) and (2, 2) can still be drawn unless they're listed too.
 - A pair that names an unlisted item is refused, so a user who drops items has to drop their pairs too.
