@@ -48,6 +48,10 @@ internal fn Rules.tickets_for(self, item: Item) -> Int fails DayNeeded {
     result == if @admit(item) { @weight_of(item) } else { 0 }
   }
 
+  // A test of the dates is slow, since the processor can't predict it. A single type is quicker to
+  // compare, and spares most items that test.
+  if @kinds is :only(kinds) and kinds.size == 1 and kinds.key_at(0) != item.kind { return 0 }
+
   if item.is_available_on(@day) { return @tickets_while_available(item) }
   if @day is none and @kinds.include(item.kind) { fail DayNeeded { item: item.id } }
   0
