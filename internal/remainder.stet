@@ -65,6 +65,20 @@ pub fn Remainder.original(self, ticket: Int) -> Int {
   @first_tickets[run.position] + run.offset
 }
 
+// Returns how many of the tickets that are left belong to earlier positions.
+pub fn Remainder.before(self, position: Size, totals: Totals) -> Int {
+  proved require totals.weights == @all and position <= @all.size
+  claim result == first_ticket(@kept, position)
+
+  original = totals.before(position)
+  begun = @first_tickets.partition_point(first => first <= original)
+  if begun == 0 { return 0 }
+
+  // The position is either in the last run that has begun, or in the gap after it.
+  run = begun - 1
+  min(@run_totals.before(run) + (original - @first_tickets[run]), @run_totals.before(begun))
+}
+
 // Open positions keep their weights, and the others have none.
 pub spec fn is_masked(kept: [Int], all: [Int], runs: [Run]) -> Bool {
   are_weights(all)

@@ -23,4 +23,8 @@ test "each open position keeps exactly its weight in tickets" (entries: List<Ent
   remainder = Remainder.new(totals, open_runs(excluded, entries.size))
   holders = List.filled_by(remainder.total(), ticket => totals.holder(remainder.original(ticket)))
   expect holders.map(holder => holder.position) == expected
+
+  for position in 0..=entries.size {
+    expect remainder.before(position, totals) == expected.count(holder => holder < position)
+  }
 }

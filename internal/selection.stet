@@ -92,6 +92,23 @@ pub fn Selection.holder(self, ticket: Int) -> Holder {
   }
 }
 
+// Returns how many tickets belong to earlier positions.
+pub fn Selection.before(self, position: Size) -> Int {
+  proved require position <= @kept.size
+  claim result == first_ticket(@kept, position)
+
+  block = position / @index.blocks.size
+  var tickets = @block_totals.before(block)
+  for earlier in block * @index.blocks.size..position {
+    invariant tickets == first_ticket(@kept, earlier)
+
+    weight = @filter.tickets_for(@index.catalog.slots[earlier])
+    if weight > 0 and has_position(@runs, earlier) { tickets += weight }
+  }
+
+  tickets
+}
+
 // Returns the weight that the filter gives to the positions of these runs, in each block.
 fn weigh(runs: [Run], index: Index, filter: Filter) -> List<Int> {
   proved require filter.kinds.size == index.catalog.kind_count()

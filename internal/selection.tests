@@ -24,4 +24,5 @@ test "every ticket has the holder that it would if all the items were weighed" {
 
   expect selection.total() == totals.total()
   for ticket in 0..totals.total() { expect selection.holder(ticket) == totals.holder(ticket) }
+  for position in 0..=size { expect selection.before(position) == totals.before(position) }
 }
