@@ -205,7 +205,7 @@ fn Pool.sample<E>(
 
   spec items = @items()
   spec weights = candidates.weights()
-  var urn = Urn.new(candidates), draws = List<Draw>()
+  var urn = Urn.new(candidates, Set()), draws = List<Draw>()
   while draws.size < request.count and urn.total() > 0 {
     invariant urn.weights.size == weights.size and draws.size <= request.count
     invariant random_ticket.calls.size == draws.size and every_word_was_tried()

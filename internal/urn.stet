@@ -1,7 +1,8 @@
 // The tickets that one request can still draw.
 //
 // A ticket is traced back through two subtractions to the position that holds it: first that of the
-// request's earlier draws, and then that of the member's exclusions. So a draw can't miss.
+// request's kept items and earlier draws, and then that of the member's exclusions. So a draw can't
+// miss.
 
 import ./raffle {
   are_weights, first_ticket, has_one_holder, holder_of, holds, renumbered, tickets_ascend,
@@ -36,25 +37,39 @@ fn Candidates.holder(self, ticket: Int) -> Holder {
   }
 }
 
+fn Candidates.before(self, position: Size) -> Int {
+  proved require @are_valid() and position <= @weights().size
+  claim result == first_ticket(@weights(), position)
+
+  match self {
+    :remainder(totals, remainder) => remainder.before(position, totals)
+    :selection(selection) => selection.before(position)
+  }
+}
+
 pub type Urn {
   candidates: Candidates,
   // The tickets that are left, as the candidates number them.
   undrawn: Rope,
-  // Each position's weight, which is 0 if it's excluded or has been drawn.
+  // Each position's weight, which is 0 if it's excluded or has been taken out.
   pub readonly weights: ProofOnly<List<Int>>,
 }
   claim @candidates.are_valid() and is_subset(@weights, @candidates.weights())
   claim traces_back(@undrawn.numbers(), @weights, @candidates.weights())
 
-pub fn Urn.new(candidates: Candidates) -> Urn {
+// The urn has every candidate's tickets, apart from those of the `taken` positions.
+pub fn Urn.new(candidates: Candidates, taken: Set<Size>) -> Urn {
   proved require candidates.are_valid()
-  claim result.weights == candidates.weights()
+  proved require every position in taken { position < candidates.weights().size }
+  claim result.weights == weights_without(taken, candidates.weights())
 
-  Urn {
-    candidates,
-    undrawn: Rope.new(candidates.total()),
-    weights: proof_only(candidates.weights()),
+  // Going from the last to the first, a cut doesn't move the tickets that have yet to be cut.
+  var undrawn = Rope.new(candidates.total())
+  for position in reverse taken.keys().sorted() {
+    undrawn = undrawn.without(candidates.before(position), candidates.before(position + 1))
   }
+
+  Urn { candidates, undrawn, weights: proof_only(weights_without(taken, candidates.weights())) }
 }
 
 pub fn Urn.total(self) -> Int {
@@ -103,6 +118,11 @@ pub spec fn Candidates.weights(self) -> [Int] {
 pub spec fn Candidates.are_valid(self) -> Bool {
   :remainder(totals, remainder) = self else return true
   remainder.all == totals.weights and is_subset(remainder.kept, remainder.all)
+}
+
+pub spec fn weights_without(taken: Set<Size>, weights: [Int]) -> [Int] {
+  range_list(0, weights.size)
+    .map(position => if any each in taken { each == position } { 0 } else { weights[position] })
 }
 
 // Each position has either kept its whole weight or lost it.
