@@ -43,7 +43,7 @@ pub type Pool = pool.Pool
 // A number of pairs, which can't be negative.
 pub type Count = request.Count
 
-// A member, how many pairs it should get, and optionally its own day and types.
+// A member, how many pairs it should get, and optionally its own day, types and items to keep.
 pub type Request = request.Request
 
 // A request's day, which is `:on(date)` or `:from_pool`.
@@ -69,6 +69,9 @@ pub type DayNeeded = items.DayNeeded
 
 // How `Pool.draw` fails if the pool needs a day from every request, and one has none.
 pub type UndatedRequest = request.UndatedRequest
+
+// How it fails if a request keeps an id that isn't among the items.
+pub type UnknownKeptItem = request.UnknownKeptItem
 
 // How else it fails, apart from passing on a failure of the source of bits.
 pub type StuckBits = bits.StuckBits

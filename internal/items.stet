@@ -67,7 +67,7 @@ internal fn Rules.tickets_while_available(self, item: Item) -> Int {
   }
 }
 
-fn Kinds.include(self, kind: Str) -> Bool {
+internal fn Kinds.include(self, kind: Str) -> Bool {
   if self is :only(kinds) { kinds.has(kind) } else { true }
 }
 

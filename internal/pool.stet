@@ -7,13 +7,14 @@ import ./items { DayNeeded, Item, Kinds, Rules, Weighting }
 import ./raffle { are_weights, holds }
 import ./relation { Pair, Relation }
 import ./remainder { Remainder }
-import ./request { Count, Request, UndatedRequest }
+import ./request { Count, Request, UndatedRequest, UnknownKeptItem }
 import ./selection { Selection }
 import ./totals { Totals }
 import ./urn { Candidates, Urn }
 
 // The exact fraction weight / total, which isn't reduced. `total` is the weight of all the
-// candidates that were left for this draw, so it leaves out the request's earlier draws.
+// candidates that were left for this draw, so it leaves out the request's kept items and earlier
+// draws. A kept item's chance is 1/1.
 pub data Chance { weight: Int, total: Int }
 
 pub fn Chance.to_float(self) -> F64 { F64(@weight) / F64(@total) }
@@ -24,8 +25,8 @@ Chance is Shown {
 
 pub data Draw { pair: Pair, chance: Chance }
 
-// The answer to one request. The draws are in the order that they were made, and `shortfall` is how
-// many more were asked for than the member has candidates.
+// The answer to one request. The draws begin with its kept items, and the rest are in the order
+// that they were made. `shortfall` is how many more were asked for than there were to give.
 pub data Sample { member: Int, draws: List<Draw>, shortfall: Count }
 
 // A relation's items as one set of rules weighs them. Drawing doesn't change a pool.
@@ -83,7 +84,7 @@ fn index_of(relation: Relation, rules: Rules) -> Frozen<Index> {
 // Returns a sample for each request, in the same order. Requests are independent, so two for the
 // same member may get the same pair. Each call of `bits` has to return 64 fresh random bits.
 pub fn Pool.draw<E>(self, requests: [Request], bits: fn() -> u64 fails E) -> List<Sample>
-    fails E | StuckBits | UndatedRequest {
+    fails E | StuckBits | UndatedRequest | UnknownKeptItem {
   claim if succeeds {
     result.size == requests.size and @are_right(result, requests)
   }
@@ -109,6 +110,7 @@ pub fn Pool.draw<E>(self, requests: [Request], bits: fn() -> u64 fails E) -> Lis
     fail UndatedRequest { position }
   }
 
+  @check_kept_ids(requests)
   batch_index = @index_for(requests)
 
   // A member with many links tends to have many requests, so its exclusions are subtracted once.
@@ -133,6 +135,14 @@ pub fn Pool.draw<E>(self, requests: [Request], bits: fn() -> u64 fails E) -> Lis
   }
 
   samples
+}
+
+fn Pool.check_kept_ids(self, requests: [Request]) fails UnknownKeptItem {
+  for position, request in requests {
+    if request.keep.first_where(id => @relation.position_of(id) is none) is some(item) {
+      fail UnknownKeptItem { position, item }
+    }
+  }
 }
 
 // Making an index takes about as long as weighing every item this many times.
@@ -177,6 +187,23 @@ fn Pool.remainder_for(self, request: Request, totals: Totals) -> Remainder {
   Remainder.new(totals, @relation.runs_for(request.member))
 }
 
+// Returns the positions of the items that the request keeps, in the order of its list.
+fn Pool.kept_positions(self, request: Request) -> Set<Size> {
+  var kept = Set<Size>()
+  for id in request.keep {
+    if kept.size == request.count { break }
+
+    // The list may be older than the data, and a sample never has a pair that's ruled out.
+    if @relation.position_of(id) is some(position)
+        and not @relation.is_paired(request.member, position)
+        and request.can_keep(@relation.item_list()[position], @rules) {
+      kept.add(position)
+    }
+  }
+
+  kept
+}
+
 fn Pool.sample<E>(
   self,
   request: Request,
@@ -205,7 +232,13 @@ fn Pool.sample<E>(
 
   spec items = @items()
   spec weights = candidates.weights()
-  var urn = Urn.new(candidates, Set()), draws = List<Draw>()
+  kept = @kept_positions(request)
+  var urn = Urn.new(candidates, kept)
+  var draws = kept.keys().map(position => Draw {
+    pair: Pair { member: request.member, item: @relation.id_at(position) },
+    chance: Chance { weight: 1, total: 1 },
+  })
+
   while draws.size < request.count and urn.total() > 0 {
     invariant urn.weights.size == weights.size and draws.size <= request.count
     invariant random_ticket.calls.size == draws.size and every_word_was_tried()

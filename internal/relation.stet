@@ -1,7 +1,7 @@
 // The user's items and pairs, checked once and indexed by member.
 
 import ./items { Item }
-import ./runs { Run, are_runs, is_open, open_runs }
+import ./runs { Run, are_runs, has_position, is_open, open_runs }
 
 pub data Pair { member: Int, item: Int }
 
@@ -26,8 +26,13 @@ BadData is Shown {
 }
 
 // A relation never changes, and its copies share their data, so a copy takes constant time.
-pub type Relation { items: Frozen<List<Item>>, runs_by_member: Frozen<Map<Int, List<Run>>> }
+pub type Relation {
+  items: Frozen<List<Item>>,
+  positions: Frozen<Map<Int, Size>>,
+  runs_by_member: Frozen<Map<Int, List<Run>>>,
+}
   claim are_usable(@items.value) and have_distinct_ids(@items.value)
+  claim is_index_of(@positions.value, @items.value)
   claim every _, runs in @runs_by_member.value { are_runs(runs, @items.value.size) }
 
 // Neither a known pair nor a held-out one is ever drawn. Pairs may come in any order and may
@@ -75,7 +80,11 @@ pub fn Relation.new(take items: List<Item>, known: [Pair], held_out: [Pair] = []
     runs_by_member[member] = open_runs(linked, items.size)
   }
 
-  Relation { items: Frozen.of(items), runs_by_member: Frozen.of(runs_by_member) }
+  Relation {
+    items: Frozen.of(items),
+    positions: Frozen.of(positions),
+    runs_by_member: Frozen.of(runs_by_member),
+  }
 }
 
 // An item's position is its index here.
@@ -85,6 +94,21 @@ internal fn Relation.id_at(self, position: Size) -> Int {
   proved require position < @item_list().size
 
   @items.value[position].id
+}
+
+internal fn Relation.position_of(self, id: Int) -> Size? {
+  claim (result is not none) == has_id(@item_list(), id)
+  claim if result is some(position) {
+    position < @item_list().size and @item_list()[position].id == id
+  }
+
+  @positions.value.get(id)
+}
+
+internal fn Relation.is_paired(self, member: Int, position: Size) -> Bool {
+  claim result == not @is_absent(member, position)
+
+  @runs_by_member.value.get(member) is some(runs) and not has_position(runs, position)
 }
 
 // Returns the positions of the items that the member isn't paired with.
@@ -157,6 +181,10 @@ pub spec fn Relation.is_absent(self, member: Int, position: Int) -> Bool {
 
 pub spec fn is_among(pairs: [Pair], member: Int, id: Int) -> Bool {
   any pair in pairs { pair.member == member and pair.item == id }
+}
+
+pub spec fn has_id(items: [Item], id: Int) -> Bool {
+  any item in items { item.id == id }
 }
 
 pub spec fn are_usable(items: [Item]) -> Bool {

@@ -19,6 +19,9 @@ pub data Request {
   count: Count,
   day: RequestDay = :from_pool,
   kinds: RequestKinds = :from_pool,
+  // The ids of items that the sample begins with, and that count toward `count`. One is left out if
+  // it's paired with the member, unavailable, or of a forbidden type.
+  keep: List<Int> = [],
 }
 
 // The pool needs a day from every request. This is the position in the batch of the first that has
@@ -28,6 +31,16 @@ pub data UndatedRequest { position: Int }
 UndatedRequest is Shown {
   fn text(self) -> Text {
     "request {@position} has no day, and the pool needs one from every request"
+  }
+}
+
+// A request's list to keep has an id that isn't among the items. This is the position in the batch
+// of the first such request, counted from 0, and its first such id.
+pub data UnknownKeptItem { position: Int, item: Int }
+
+UnknownKeptItem is Shown {
+  fn text(self) -> Text {
+    "request {@position} keeps item {@item}, which isn't among the items"
   }
 }
 
@@ -45,6 +58,15 @@ internal fn Request.tickets_for(self, item: Item, rules: Rules) -> Int {
   if not item.is_available_on(@day_under(rules)) { return 0 }
   if @kinds is :only(kinds) and not kinds.has(item.kind) { return 0 }
   rules.tickets_while_available(item)
+}
+
+// An item can be kept if nothing but its weight could stop it from being drawn.
+internal fn Request.can_keep(self, item: Item, rules: Rules) -> Bool {
+  claim result == @admits(item, rules)
+
+  item.is_available_on(@day_under(rules))
+    and rules.kinds.include(item.kind)
+    and not (@kinds is :only(kinds) and not kinds.has(item.kind))
 }
 
 // The claims are written in these terms.

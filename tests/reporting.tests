@@ -1,6 +1,6 @@
 // What a user is shown, apart from the samples.
 
-import absent { BadData, Chance, DayNeeded, StuckBits, UndatedRequest }
+import absent { BadData, Chance, DayNeeded, StuckBits, UndatedRequest, UnknownKeptItem }
 
 test "each failure says what went wrong" {
   expect "{BadData.repeated_item(4)}" == "item 4 is listed twice"
@@ -11,6 +11,8 @@ test "each failure says what went wrong" {
   expect DayNeeded { item: 4 }.text() == "item 4 has availability dates, so the rules need a day"
   expect UndatedRequest { position: 4 }.text()
     == "request 4 has no day, and the pool needs one from every request"
+  expect UnknownKeptItem { position: 4, item: 99 }.text()
+    == "request 4 keeps item 99, which isn't among the items"
   expect StuckBits {}.text() == "the random bits are stuck: 128 words in a row were unusable"
 }
 
