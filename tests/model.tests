@@ -83,12 +83,21 @@ fn model_sample(
 ) -> Sample {
   member = request.member
   var hat = List<Bundle>(), draws = List<Draw>()
-  for item in items {
-    slips = if rules.weighting is :uniform { 1 } else { item.weight }
+  eligible = items.filter(item => {
     is_absent = not linked.has(Pair { member, item: item.id })
-    if is_absent and is_allowed(item, rules) and is_available(item, rules) and slips > 0 {
-      hat.push(Bundle { item: item.id, slips })
+    is_absent and is_allowed(item, rules) and is_available(item, rules)
+  })
+
+  for place, id in request.keep {
+    if request.keep.find(id) == place and eligible.any(item => item.id == id) {
+      draws.push(Draw { pair: Pair { member, item: id }, chance: Chance { weight: 1, total: 1 } })
     }
+  }
+
+  draws.truncate(request.count)
+  for item in eligible {
+    slips = if rules.weighting is :uniform { 1 } else { item.weight }
+    if slips > 0 and not request.keep.has(item.id) { hat.push(Bundle { item: item.id, slips }) }
   }
 
   while draws.size < request.count and not hat.is_empty() {
@@ -200,6 +209,12 @@ fn with_random_limits(request: Request, edit rng: random.Rng) -> Request {
   }
 }
 
+// The list may repeat an id, name items that are ruled out, and be longer than the count.
+fn with_random_list(request: Request, items: [Item], edit rng: random.Rng) -> Request {
+  size = rng.below(items.size + 1) * rng.below(3)
+  Request { ..request, keep: List.filled_by(size, _ => items[rng.below(items.size)].id) }
+}
+
 // Tries these items with random pairs, types and requests, on both kinds of source.
 fn expect_random_batch_agrees(
   items: [Item],
@@ -214,6 +229,7 @@ fn expect_random_batch_agrees(
   plain =
     List.filled_by(12, _ => Request { member: rng.below(5), count: rng.below(items.size + 3) })
   var requests = plain + plain.map(request => with_random_limits(request, edit rng))
+  requests += requests.map(request => with_random_list(request, items, edit rng))
   rng.shuffle(edit requests)
   for is_awkward in [false, true] {
     source = Source { rng: random.new(rng.next()), is_awkward }
@@ -293,6 +309,21 @@ test "it agrees with the model on every way to weigh and link four items" {
       requests = List.filled_by(6, count => Request { member: 0, count })
       source = Source { rng: random.new(weights * 16 + links) }
       expect_same_as_model(items, known, [], rules, requests, source)
+    }
+  }
+}
+
+test "it agrees with the model on every way to weigh, link and keep three items" {
+  lists = List.filled_by(64, n => [n % 4, n / 4 % 4, n / 16].filter(id => id < 3))
+  requests = lists.flat_map(keep => List.filled_by(5, count => Request { member: 0, count, keep }))
+  for weights in 0..27 {
+    items = List.filled_by(3, id => Item { id, weight: weights / 3.pow(id) % 3 })
+    for links in 0..8 {
+      known = items
+        .filter(item => (links >> item.id) & 1 == 1)
+        .map(item => Pair { member: 0, item: item.id })
+      source = Source { rng: random.new(weights * 8 + links) }
+      expect_same_as_model(items, known, [], Rules { weighting: :popularity }, requests, source)
     }
   }
 }
