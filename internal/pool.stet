@@ -188,7 +188,7 @@ fn Pool.remainder_for(self, request: Request, totals: Totals) -> Remainder {
 }
 
 // Returns the positions of the items that the request keeps, in the order of its list.
-fn Pool.kept_positions(self, request: Request) -> Set<Size> {
+fn Pool.kept_positions(self, request: Request) -> List<Size> {
   var kept = Set<Size>()
   for id in request.keep {
     if kept.size == request.count { break }
@@ -201,7 +201,19 @@ fn Pool.kept_positions(self, request: Request) -> Set<Size> {
     }
   }
 
-  kept
+  kept.keys()
+}
+
+// Returns the start of the request's sample, and takes those items out of the urn.
+fn Pool.take_kept(self, request: Request, edit urn: Urn) -> List<Draw> {
+  positions = @kept_positions(request)
+  draws = positions.map(position => Draw {
+    pair: Pair { member: request.member, item: @relation.id_at(position) },
+    chance: Chance { weight: 1, total: 1 },
+  })
+
+  urn.take_out(positions)
+  draws
 }
 
 fn Pool.sample<E>(
@@ -232,12 +244,8 @@ fn Pool.sample<E>(
 
   spec items = @items()
   spec weights = candidates.weights()
-  kept = @kept_positions(request)
-  var urn = Urn.new(candidates, kept)
-  var draws = kept.keys().map(position => Draw {
-    pair: Pair { member: request.member, item: @relation.id_at(position) },
-    chance: Chance { weight: 1, total: 1 },
-  })
+  var urn = Urn.new(candidates), draws = List<Draw>()
+  if not request.keep.is_empty() { draws = @take_kept(request, edit urn) }
 
   while draws.size < request.count and urn.total() > 0 {
     invariant urn.weights.size == weights.size and draws.size <= request.count

@@ -57,19 +57,36 @@ pub type Urn {
   claim @candidates.are_valid() and is_subset(@weights, @candidates.weights())
   claim traces_back(@undrawn.numbers(), @weights, @candidates.weights())
 
-// The urn has every candidate's tickets, apart from those of the `taken` positions.
-pub fn Urn.new(candidates: Candidates, taken: Set<Size>) -> Urn {
+pub fn Urn.new(candidates: Candidates) -> Urn {
   proved require candidates.are_valid()
-  proved require every position in taken { position < candidates.weights().size }
-  claim result.weights == weights_without(taken, candidates.weights())
+  claim result.weights == candidates.weights()
 
-  // Going from the last to the first, a cut doesn't move the tickets that have yet to be cut.
-  var undrawn = Rope.new(candidates.total())
-  for position in reverse taken.keys().sorted() {
-    undrawn = undrawn.without(candidates.before(position), candidates.before(position + 1))
+  Urn {
+    candidates,
+    undrawn: Rope.new(candidates.total()),
+    weights: proof_only(candidates.weights()),
+  }
+}
+
+// Takes out all the tickets of these positions, before any is drawn.
+pub fn Urn.take_out(edit self, take positions: List<Size>) {
+  proved require @is_full()
+  proved require every position in positions { position < @weights.size }
+  proved require every later in 0..positions.size {
+    every earlier in 0..later { positions[earlier] != positions[later] }
   }
 
-  Urn { candidates, undrawn, weights: proof_only(weights_without(taken, candidates.weights())) }
+  claim @weights.size == (old @weights).size and every position, weight in @weights {
+    weight
+      == if any each in old positions { each == position } { 0 } else { (old @weights)[position] }
+  }
+
+  // Going from the last to the first, a cut doesn't move the tickets that have yet to be cut.
+  positions.sort()
+  for position in reverse positions {
+    @undrawn = @undrawn.without(@candidates.before(position), @candidates.before(position + 1))
+    @weights = proof_only(@weights.with_item_at(position, 0))
+  }
 }
 
 pub fn Urn.total(self) -> Int {
@@ -120,10 +137,7 @@ pub spec fn Candidates.are_valid(self) -> Bool {
   remainder.all == totals.weights and is_subset(remainder.kept, remainder.all)
 }
 
-pub spec fn weights_without(taken: Set<Size>, weights: [Int]) -> [Int] {
-  range_list(0, weights.size)
-    .map(position => if any each in taken { each == position } { 0 } else { weights[position] })
-}
+pub spec fn Urn.is_full(self) -> Bool { @weights == @candidates.weights() }
 
 // Each position has either kept its whole weight or lost it.
 spec fn is_subset(after: [Int], before: [Int]) -> Bool {
