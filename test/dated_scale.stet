@@ -1,7 +1,7 @@
 // Runs an evaluation that's split by time over a million dated items, with one pool. It has to give
 // the same samples as a pool for each day and type, at least ten times as fast, and within 1 GB.
 
-import absent { Item, Pair, Pool, Relation, Request, Rules, Sample }
+import absent { Chance, Item, Pair, Pool, Relation, Request, Rules, Sample }
 import parallel
 import random
 import time { Date }
@@ -103,6 +103,29 @@ fn check_ordinary_pool(relation: Relation, links: [Link], samples: [Sample]) -> 
   Clock.monotonic() - start
 }
 
+// A request that keeps the first half of its sample, and gets the other half's words, has to draw
+// that half again. Returns how long it took.
+fn check_keeping(pool: Pool, links: [Link], samples: [Sample]) -> Duration {
+  half = draws_each / 2
+  requests = List.filled_by(links.size, place => Request {
+    ..dated_request(links[place]),
+    keep: samples[place].draws[..half].map(draw => draw.pair.item),
+  })
+
+  var unused = links.flat_map(link => copy link.words[half..]).reversed()
+  start = Clock.monotonic()
+  again = pool.draw(requests, () => unused.pop() else panic("a word too many"))
+  took = Clock.monotonic() - start
+
+  for place, sample in samples {
+    var expected = copy sample
+    for edit draw in expected.draws[..half] { draw.chance = Chance { weight: 1, total: 1 } }
+    if again[place] != expected { panic("sample {place} changed when half of it was kept") }
+  }
+
+  took
+}
+
 pub fn evaluate(stride: Int) {
   var rng = random.new(1)
   relation = make_relation(edit rng)
@@ -123,12 +146,14 @@ pub fn evaluate(stride: Int) {
     panic("threads that share a pool changed each other's samples")
   }
 
+  half_kept = check_keeping(pool, links, samples)
   in_ordinary = check_ordinary_pool(relation, links, samples)
   by_groups = check_by_groups(relation, links, samples, stride)
   :ok(_, _, peak_bytes) = Process.resource_usage() else panic("the peak memory isn't known")
   Console.print("make the pool: {(made - start).ms()} ms")
   Console.print("the pool and one batch: {at_once.ms()} ms")
   Console.print("the pool and batches of 100: {in_batches.ms()} ms")
+  Console.print("one batch that keeps half of each sample: {half_kept.ms()} ms")
   Console.print("an ordinary pool and one batch: {in_ordinary.ms()} ms")
   Console.print("a pool for each day and type: {by_groups.ms()} ms")
   Console.print("peak memory: {peak_bytes / 1_000_000} MB")
@@ -137,6 +162,7 @@ pub fn evaluate(stride: Int) {
     panic("one pool isn't ten times as fast")
   }
 
+  if half_kept > (drawn - made) * 5 { panic("keeping took far longer than drawing") }
   if peak_bytes > 1_000_000_000 { panic("it took over 1 GB") }
 }
 

@@ -22,6 +22,9 @@ const link_step = 30_000
 // long, and subtracting the exclusions again for each request would take over 100 times.
 const max_slowdown = 30
 
+// Keeping takes about as long as drawing, and this leaves room for a noisy machine.
+const max_keeping_slowdown = 5
+
 fn is_linked(pair: Pair) -> Bool {
   if pair.member == hub { return pair.item % 100_000 != 0 }
   if pair.member == striped { return pair.item % 2 == 0 }
@@ -80,6 +83,32 @@ fn try_batch(
   took
 }
 
+// Draws samples, and then asks for them again with all their items kept and one more drawn.
+fn check_keeping(title: Str, pool: Pool, requests: [Request], bits: fn() -> u64) {
+  start = Clock.monotonic()
+  samples = timed("draw {title}", () => pool.draw(requests, bits))
+  drawing = Clock.monotonic() - start
+
+  again = samples.map(sample => Request {
+    member: sample.member,
+    count: sample.draws.size + 1,
+    keep: sample.draws.map(draw => draw.pair.item),
+  })
+
+  restart = Clock.monotonic()
+  larger = timed("keep them", () => pool.draw(again, bits))
+  keeping = Clock.monotonic() - restart
+
+  check(larger, again, again[0].count)
+  for index, request in again {
+    if larger[index].draws[..request.keep.size].map(draw => draw.pair.item) != request.keep {
+      panic("sample {index} lost its kept items")
+    }
+  }
+
+  if keeping > drawing * max_keeping_slowdown { panic("keeping took far longer than drawing") }
+}
+
 fn seeded_batch(pool: Pool, requests: [Request], seed: Int) -> List<Sample> {
   var rng = random.new(seed)
   pool.draw(requests, () => rng.next())
@@ -118,4 +147,8 @@ fn main() {
   if awkward.any(took => took > ordinary * max_slowdown) {
     panic("a batch took far longer than the ordinary one")
   }
+
+  check_keeping("10 for each member", pool, everyone, () => rng.next())
+  check_keeping("10 for the striped member, 100,000 times", pool, for_striped, () => rng.next())
+  check_keeping("900,000 at once", pool, [Request { member: 0, count: 900_000 }], () => rng.next())
 }
