@@ -1,9 +1,12 @@
 // Draws absent pairs.
 
-import ./bits { StuckBits, Ticket, every_word_was_tried, random_ticket, tickets_taken }
+import ./bits { StuckBits, Ticket, every_word_was_tried, random_ticket, tickets_taken, words_read }
 import ./catalog { Catalog, filter_agrees }
 import ./index { Index }
 import ./items { DayNeeded, Item, Kinds, Rules, Weighting }
+import ./keeping {
+  are_positions_of, have_no_repeats, is_first_unknown, keep_unknown_id, kept_from, weights_without,
+}
 import ./raffle { are_weights, holds }
 import ./relation { Pair, Relation }
 import ./remainder { Remainder }
@@ -89,20 +92,31 @@ pub fn Pool.draw<E>(self, requests: [Request], bits: fn() -> u64 fails E) -> Lis
     result.size == requests.size and @are_right(result, requests)
   }
 
-  // The draws take one ticket each, in order, and each has the item that its ticket won.
+  // The draws that aren't kept take one ticket each, in order, and each has the item that its
+  // ticket won.
   claim if succeeds { @were_won_by(result, requests, tickets_taken()) }
   claim if succeeds { every_word_was_tried() }
 
-  // A batch only fails for want of a day or a ticket, so never because of its exclusions or a
-  // shortfall.
-  claim fails
-    == ((@needs_days() and requests.any(request => request.day is :from_pool))
-      or random_ticket failed _)
+  // A batch only fails for want of a day, an item or a ticket, so never because of its exclusions
+  // or a shortfall.
+  spec lacks_day = @needs_days() and requests.any(request => request.day is :from_pool)
+  claim fails == (lacks_day or keep_unknown_id(requests, @items()) or random_ticket failed _)
 
   // The first request that lacks a day is named, before any word is read.
   claim if @needs_days()
       and requests.find_where(request => request.day is :from_pool) is some(first) {
-    fails UndatedRequest(undated) and undated.position == first and random_ticket never called
+    fails UndatedRequest(undated)
+      and undated.position == first
+      and words_read().is_empty()
+      and random_ticket never called
+  }
+
+  // Failing that, so is the first id to keep that isn't among the items.
+  claim if not lacks_day and keep_unknown_id(requests, @items()) {
+    fails UnknownKeptItem(unknown)
+      and is_first_unknown(unknown, requests, @items())
+      and words_read().is_empty()
+      and random_ticket never called
   }
 
   if @weights is :by_day(_)
@@ -118,27 +132,79 @@ pub fn Pool.draw<E>(self, requests: [Request], bits: fn() -> u64 fails E) -> Lis
   for done, request in requests {
     invariant samples.size == done and @are_right(samples, requests)
     invariant @were_won_by(samples, requests, tickets_taken()) and every_word_was_tried()
-    invariant every member, cached in remainders { @is_remainder_for(cached, member) }
+    invariant @are_remainders(remainders)
 
-    if @weights is :fixed(totals) and not request.has_own_limits() {
-      proof plain_requests_agree(self, request)
-      remainder = remainders.get_or_insert_by(request.member, () => @remainder_for(request, totals))
-      samples.push(@sample(request, :remainder(totals, remainder), bits))
-    } else if batch_index is some(index) {
-      selection = @selection_for(request, index)
-      samples.push(@sample(request, :selection(selection), bits))
-    } else {
-      totals = @totals_for(request)
-      remainder = @remainder_for(request, totals)
-      samples.push(@sample(request, :remainder(totals, remainder), bits))
-    }
+    spec earlier = tickets_taken()
+    entry = @cache_for(request, edit remainders)
+    source = @source_for(request, entry, remainders, batch_index)
+    samples.push(@sample(request, source.candidates(), bits))
+    proof one_more_sample(self, samples, requests, earlier, tickets_taken()[earlier.size..])
+    prove tickets_taken() == earlier + tickets_taken()[earlier.size..]
   }
 
   samples
 }
 
+// Where a request's candidates come from. It owns whatever was made for that request alone.
+type Source =
+  | cached(read Totals, read Remainder)
+  | remainder(Totals, Remainder)
+  | selection(Selection)
+
+fn Source.candidates(self) -> Candidates {
+  match self {
+    :cached(totals, remainder) => :remainder(totals, remainder)
+    :remainder(totals, remainder) => :remainder(totals, remainder)
+    :selection(selection) => :selection(selection)
+  }
+}
+
+// If the request can use its member's entry in the cache, this makes sure that there is one, and
+// returns its position.
+fn Pool.cache_for(self, request: Request, edit remainders: Map<Int, Remainder>) -> Int? {
+  proved require @are_remainders(remainders)
+  claim @are_remainders(remainders)
+  claim if result is some(entry) { @is_entry_for(request, entry, remainders) }
+
+  :fixed(totals) = @weights else return none
+  if request.has_own_limits() { return none }
+  if remainders.position(request.member) is some(entry) { return entry }
+
+  proof plain_requests_agree(self, request)
+  remainders.position_or_insert(request.member, @remainder_for(request, totals))
+}
+
+fn Pool.source_for(
+  self,
+  request: Request,
+  entry: Int?,
+  remainders: Map<Int, Remainder>,
+  batch_index: Frozen<Index>?,
+) -> Source {
+  proved require if batch_index is some(index) { index.catalog.is_for(@items(), @rules) }
+  proved require request.day is :on(_) or not @needs_days()
+  proved require if entry is some(cached) { @is_entry_for(request, cached, remainders) }
+  claim result.candidates().are_valid() and result.candidates().weights() == @weights_for(request)
+
+  if @weights is :fixed(totals) and entry is some(cached) {
+    proof plain_requests_agree(self, request)
+    :cached(totals, remainders.value_at(cached))
+  } else if batch_index is some(index) {
+    :selection(@selection_for(request, index))
+  } else {
+    totals = @totals_for(request)
+    remainder = @remainder_for(request, totals)
+    :remainder(totals, remainder)
+  }
+}
+
 fn Pool.check_kept_ids(self, requests: [Request]) fails UnknownKeptItem {
+  claim fails == keep_unknown_id(requests, @items())
+  claim if fails unknown { is_first_unknown(unknown, requests, @items()) }
+
   for position, request in requests {
+    invariant not keep_unknown_id(requests[..position], @items())
+
     if request.keep.first_where(id => @relation.position_of(id) is none) is some(item) {
       fail UnknownKeptItem { position, item }
     }
@@ -189,12 +255,20 @@ fn Pool.remainder_for(self, request: Request, totals: Totals) -> Remainder {
 
 // Returns the positions of the items that the request keeps, in the order of its list.
 fn Pool.kept_positions(self, request: Request) -> List<Size> {
+  claim are_positions_of(result, @kept_for(request), @items())
+
+  spec eligible = @eligible_for(request)
   var kept = Set<Size>()
-  for id in request.keep {
-    if kept.size == request.count { break }
+  for done, id in request.keep {
+    invariant are_positions_of(
+      kept.keys(),
+      kept_from(request.keep[..done], request.count, @items(), eligible),
+      @items(),
+    )
 
     // The list may be older than the data, and a sample never has a pair that's ruled out.
-    if @relation.position_of(id) is some(position)
+    if kept.size < request.count
+        and @relation.position_of(id) is some(position)
         and not @relation.is_paired(request.member, position)
         and request.can_keep(@relation.item_list()[position], @rules) {
       kept.add(position)
@@ -206,6 +280,11 @@ fn Pool.kept_positions(self, request: Request) -> List<Size> {
 
 // Returns the start of the request's sample, and takes those items out of the urn.
 fn Pool.take_kept(self, request: Request, edit urn: Urn) -> List<Draw> {
+  proved require urn.is_full() and urn.weights.size == @items().size
+  claim are_kept(result, request.member, @kept_for(request))
+  claim result.size <= request.count
+  claim urn.weights == weights_without(@kept_for(request), @items(), old urn.weights)
+
   positions = @kept_positions(request)
   draws = positions.map(position => Draw {
     pair: Pair { member: request.member, item: @relation.id_at(position) },
@@ -213,6 +292,7 @@ fn Pool.take_kept(self, request: Request, edit urn: Urn) -> List<Draw> {
   })
 
   urn.take_out(positions)
+  if draws.size > request.count { never }
   draws
 }
 
@@ -223,12 +303,74 @@ fn Pool.sample<E>(
   bits: fn() -> u64 fails E,
 ) -> Sample fails E | StuckBits {
   proved require candidates.are_valid() and candidates.weights() == @weights_for(request)
-  claim if succeeds { is_right(result, request, @items(), candidates.weights()) }
+  claim if succeeds {
+    is_right(result, request, @kept_for(request), @items(), candidates.weights())
+  }
+
+  claim fails == (random_ticket failed _)
+
+  // Kept items take no ticket. Each of the others takes one, and is the item that it won.
+  claim if succeeds {
+    random_ticket.calls.size == result.draws.size - @kept_for(request).size
+      and every_word_was_tried()
+  }
+
+  claim if succeeds {
+    rest_are_winners(
+      result.draws,
+      tickets_taken(),
+      0,
+      @kept_for(request),
+      @items(),
+      candidates.weights(),
+    )
+  }
+
+  var urn = Urn.new(candidates)
+  kept = if request.keep.is_empty() { List<Draw>() } else { @take_kept(request, edit urn) }
+  prove urn.weights == weights_without(@kept_for(request), @items(), candidates.weights())
+  prove are_kept(kept, request.member, @kept_for(request))
+  wanted = request.count - kept.size
+  drawn = @draw_up_to(wanted, request.member, urn, bits)
+  shortfall = wanted - drawn.size
+  proof none_is_repeated(
+    kept,
+    drawn,
+    request.member,
+    @kept_for(request),
+    @items(),
+    candidates.weights(),
+  )
+  Sample {
+    member: request.member,
+    shortfall,
+    draws: if kept.is_empty() { drawn } else { kept + drawn },
+  }
+}
+
+fn Pool.draw_up_to<E>(
+  self,
+  count: Count,
+  member: Int,
+  take urn: Urn,
+  bits: fn() -> u64 fails E,
+) -> List<Draw> fails E | StuckBits {
+  proved require urn.weights.size == @items().size
+
+  spec items = @items()
+  spec weights = (old urn).weights
+  claim if succeeds { result.size <= count }
+  claim if succeeds {
+    result.size == min(count, candidate_count(weights))
+      and are_distinct(result)
+      and are_exact(result, member, items, weights)
+  }
+
   claim fails == (random_ticket failed _)
 
   // Each draw takes one random ticket from among all that are left, and no ticket is thrown away.
   claim if succeeds {
-    random_ticket.calls.size == result.draws.size and every_word_was_tried()
+    random_ticket.calls.size == result.size and every_word_was_tried()
   }
 
   claim before Urn.take_winner(from_urn, ticket) {
@@ -238,19 +380,13 @@ fn Pool.sample<E>(
   }
 
   // The item in each draw is the one that its ticket won.
-  claim if succeeds {
-    are_winners(result.draws, tickets_taken(), 0, @items(), candidates.weights())
-  }
+  claim if succeeds { are_winners(result, tickets_taken(), 0, items, weights) }
 
-  spec items = @items()
-  spec weights = candidates.weights()
-  var urn = Urn.new(candidates), draws = List<Draw>()
-  if not request.keep.is_empty() { draws = @take_kept(request, edit urn) }
-
-  while draws.size < request.count and urn.total() > 0 {
-    invariant urn.weights.size == weights.size and draws.size <= request.count
+  var draws = List<Draw>()
+  while draws.size < count and urn.total() > 0 {
+    invariant urn.weights.size == weights.size and draws.size <= count
     invariant random_ticket.calls.size == draws.size and every_word_was_tried()
-    invariant are_exact(draws, request.member, items, weights) and are_distinct(draws)
+    invariant are_exact(draws, member, items, weights) and are_distinct(draws)
     invariant urn.weights.sum() == weights.sum() - draws.sum(draw => draw.chance.weight)
     invariant candidate_count(urn.weights) == candidate_count(weights) - draws.size
     invariant urn.weights == weights_after(draws, items, weights)
@@ -258,12 +394,12 @@ fn Pool.sample<E>(
 
     total = urn.total()
     winner = urn.take_winner(random_ticket(total, bits).number)
-    pair = Pair { member: request.member, item: @relation.id_at(winner.position) }
+    pair = Pair { member, item: @relation.id_at(winner.position) }
     draws.push(Draw { pair, chance: Chance { weight: winner.weight, total } })
   }
 
   proof candidates_have_tickets(urn.weights)
-  Sample { member: request.member, shortfall: request.count - draws.size, draws }
+  draws
 }
 
 // The claims above are written in these terms.
@@ -283,17 +419,31 @@ pub spec fn Pool.weights_for(self, request: Request) -> [Int] {
     )
 }
 
+// Whether each item may be in this request's sample, whatever its weight.
+pub spec fn Pool.eligible_for(self, request: Request) -> [Bool] {
+  range_list(0, @items().size).map(position => {
+    @relation.is_absent(request.member, position) and request.admits(@items()[position], @rules)
+  })
+}
+
+// The ids that the request's sample begins with.
+pub spec fn Pool.kept_for(self, request: Request) -> [Int] {
+  opaque
+  kept_from(request.keep, request.count, @items(), @eligible_for(request))
+}
+
+pub spec fn Pool.kept_count(self, requests: [Request]) -> Int {
+  requests.sum(request => @kept_for(request).size)
+}
+
 pub spec fn Pool.needs_days(self) -> Bool { @weights is :by_day(_) }
 
 pub spec fn Pool.is_made_from(self, relation: Relation, rules: Rules) -> Bool {
   @items() == relation.item_list() and every request: Request {
     every position, item in @items() {
-      @weights_for(request)[position]
-        == if relation.is_absent(request.member, position) and request.admits(item, rules) {
-          rules.weight_of(item)
-        } else {
-          0
-        }
+      is_eligible = relation.is_absent(request.member, position) and request.admits(item, rules)
+      @eligible_for(request)[position] == is_eligible
+        and @weights_for(request)[position] == if is_eligible { rules.weight_of(item) } else { 0 }
     }
   }
 }
@@ -303,9 +453,32 @@ spec fn Pool.is_remainder_for(self, remainder: Remainder, member: Int) -> Bool {
     and remainder.kept == @weights_for(Request { member, count: 0 })
 }
 
+spec fn Pool.are_remainders(self, remainders: Map<Int, Remainder>) -> Bool {
+  opaque
+  every member, cached in remainders { @is_remainder_for(cached, member) }
+}
+
+spec fn Pool.is_entry_for(
+  self,
+  request: Request,
+  entry: Int,
+  remainders: Map<Int, Remainder>,
+) -> Bool {
+  opaque
+  not request.has_own_limits()
+    and 0 <= entry < remainders.size
+    and @is_remainder_for(remainders.value_at(entry), request.member)
+}
+
 pub spec fn Pool.are_right(self, samples: [Sample], requests: [Request]) -> Bool {
   samples.size <= requests.size and every index, sample in samples {
-    is_right(sample, requests[index], @items(), @weights_for(requests[index]))
+    is_right(
+      sample,
+      requests[index],
+      @kept_for(requests[index]),
+      @items(),
+      @weights_for(requests[index]),
+    )
   }
 }
 
@@ -316,25 +489,47 @@ internal spec fn Pool.were_won_by(
   tickets: [Ticket?],
 ) -> Bool {
   samples.size <= requests.size
-    and tickets.size == draw_count(samples)
+    and tickets.size == draw_count(samples) - @kept_count(requests[..samples.size])
     and every index, sample in samples {
-      are_winners(
+      rest_are_winners(
         sample.draws,
         tickets,
-        draw_count(samples[..index]),
+        draw_count(samples[..index]) - @kept_count(requests[..index]),
+        @kept_for(requests[index]),
         @items(),
         @weights_for(requests[index]),
       )
     }
 }
 
-// The sample has as many different candidates as it can, and reports the rest as its shortfall.
-pub spec fn is_right(sample: Sample, request: Request, items: [Item], weights: [Int]) -> Bool {
+// The sample has the kept items, and then as many different candidates as it can. It reports the
+// rest as its shortfall.
+pub spec fn is_right(
+  sample: Sample,
+  request: Request,
+  kept: [Int],
+  items: [Item],
+  weights: [Int],
+) -> Bool {
+  opaque
+  others = weights_without(kept, items, weights)
   sample.member == request.member
-    and sample.draws.size == min(request.count, candidate_count(weights))
+    and sample.draws.size == min(request.count, kept.size + candidate_count(others))
     and sample.shortfall == request.count - sample.draws.size
     and are_distinct(sample.draws)
-    and are_exact(sample.draws, request.member, items, weights)
+    and kept.size <= sample.draws.size
+    and are_kept(sample.draws[..kept.size], request.member, kept)
+    and are_exact(sample.draws[kept.size..], request.member, items, others)
+}
+
+// The draws have just these ids, in this order, and each is certain.
+pub spec fn are_kept(draws: [Draw], member: Int, kept: [Int]) -> Bool {
+  draws.size == kept.size and every turn, draw in draws {
+    draw.pair.member == member
+      and draw.pair.item == kept[turn]
+      and draw.chance.weight == 1
+      and draw.chance.total == 1
+  }
 }
 
 pub spec fn candidate_count(weights: [Int]) -> Int { weights.count(weight => weight > 0) }
@@ -358,6 +553,26 @@ pub spec fn are_exact(draws: [Draw], member: Int, items: [Item], weights: [Int])
 }
 
 pub spec fn draw_count(samples: [Sample]) -> Int { samples.sum(sample => sample.draws.size) }
+
+// The draws after the kept ones were decided by the tickets from `start` on.
+pub spec fn rest_are_winners(
+  draws: [Draw],
+  tickets: [Ticket?],
+  start: Int,
+  kept: [Int],
+  items: [Item],
+  weights: [Int],
+) -> Bool {
+  opaque
+  kept.size <= draws.size
+    and are_winners(
+      draws[kept.size..],
+      tickets,
+      start,
+      items,
+      weights_without(kept, items, weights),
+    )
+}
 
 // The draws were decided by the tickets from `start` on, each among what the earlier draws left.
 pub spec fn are_winners(
@@ -402,6 +617,47 @@ pub spec fn is_drawn(draws: [Draw], id: Int) -> Bool {
 proof fn candidates_have_tickets(weights: [Int]) {
   require are_weights(weights)
   claim candidate_count(weights) <= weights.sum()
+}
+
+// The kept items have no weight left, so none of them is drawn.
+proof fn none_is_repeated(
+  first: [Draw],
+  rest: [Draw],
+  member: Int,
+  kept: [Int],
+  items: [Item],
+  weights: [Int],
+) {
+  require items.size == weights.size, have_no_repeats(kept), are_kept(first, member, kept)
+  require are_distinct(rest), are_exact(rest, member, items, weights_without(kept, items, weights))
+  claim are_distinct(first + rest)
+}
+
+// The latest sample's tickets follow those of the samples before it.
+proof fn one_more_sample(
+  pool: Pool,
+  samples: [Sample],
+  requests: [Request],
+  earlier: [Ticket?],
+  its_own: [Ticket?],
+) {
+  require 1 <= samples.size <= requests.size
+
+  spec done = samples.size - 1
+  spec kept = pool.kept_for(requests[done])
+
+  require pool.were_won_by(samples[..done], requests, earlier)
+  require its_own.size == samples[done].draws.size - kept.size
+  require rest_are_winners(
+    samples[done].draws,
+    its_own,
+    0,
+    kept,
+    pool.items(),
+    pool.weights_for(requests[done]),
+  )
+
+  claim pool.were_won_by(samples, requests, earlier + its_own)
 }
 
 // A request with no limits of its own has weights that only depend on its member.

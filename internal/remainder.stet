@@ -71,11 +71,19 @@ pub fn Remainder.before(self, position: Size, totals: Totals) -> Int {
   claim result == first_ticket(@kept, position)
 
   original = totals.before(position)
+  prove every later in 0..@runs.size {
+    every earlier in 0..later { @first_tickets[earlier] <= @first_tickets[later] }
+  }
+
   begun = @first_tickets.partition_point(first => first <= original)
+  proof runs_line_up(@kept, @all, @runs, @run_totals.weights, begun)
+  proof lies_between_runs(@kept, @all, @runs, begun, position)
   if begun == 0 { return 0 }
 
   // The position is either in the last run that has begun, or in the gap after it.
   run = begun - 1
+  proof runs_line_up(@kept, @all, @runs, @run_totals.weights, run)
+  proof loses_tickets(@kept, @all, 0, @runs[run].start)
   min(@run_totals.before(run) + (original - @first_tickets[run]), @run_totals.before(begun))
 }
 
@@ -144,4 +152,51 @@ proof fn run_is_shifted(kept: [Int], all: [Int], run: Run, ticket: Int) {
 
   // Nor can it be after the run, where they're higher.
   if position >= run.end { tickets_ascend(kept, run.end, position) }
+}
+
+// A range of positions has no more tickets than it had before the subtraction.
+proof fn loses_tickets(kept: [Int], all: [Int], start: Int, end: Int) {
+  require 0 <= start <= end <= kept.size, kept.size == all.size
+  require every position, weight in kept { 0 <= weight <= all[position] }
+  decreases end
+  claim 0
+    <= first_ticket(kept, end) - first_ticket(kept, start)
+    <= first_ticket(all, end) - first_ticket(all, start)
+
+  if start < end { loses_tickets(kept, all, start, end - 1) }
+}
+
+// A position's tickets move as those of the last run that has begun do, up to the next run's.
+proof fn lies_between_runs(kept: [Int], all: [Int], runs: [Run], begun: Int, position: Int) {
+  require are_runs(runs, all.size), is_masked(kept, all, runs)
+  require 0 <= begun <= runs.size, 0 <= position <= all.size
+  require begun == 0 or first_ticket(all, runs[begun - 1].start) <= first_ticket(all, position)
+  require begun == runs.size or first_ticket(all, position) < first_ticket(all, runs[begun].start)
+
+  spec next = if begun < runs.size { runs[begun].start } else { kept.size }
+  claim first_ticket(kept, position)
+    == if begun == 0 {
+      0
+    } else {
+      start = runs[begun - 1].start
+      min(
+        first_ticket(kept, start) + first_ticket(all, position) - first_ticket(all, start),
+        first_ticket(kept, next),
+      )
+    }
+
+  if next < position { tickets_ascend(all, next, position) }
+  prove position <= next
+  tickets_ascend(kept, position, next)
+  if begun == 0 {
+    gap_is_empty(kept, 0, position)
+  } else {
+    run = runs[begun - 1]
+    loses_tickets(kept, all, min(run.start, position), max(run.start, position))
+    if position > run.end {
+      gap_is_empty(kept, position, next)
+    } else if position >= run.start {
+      same_weights_same_tickets(kept, all, run.start, position)
+    }
+  }
 }
