@@ -348,7 +348,8 @@ fn Pool.sample<E>(
   }
 }
 
-fn Pool.draw_up_to<E>(
+// A call would add 5% to the time of a request for one pair.
+inline fn Pool.draw_up_to<E>(
   self,
   count: Count,
   member: Int,
