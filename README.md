@@ -33,7 +33,7 @@ demo/main.stet also uses types and dates. Build it with `stet build demo/main.st
 | `Relation.new(items, known, held_out)` | Checks and indexes the data. An `Item` has an `id`, and may have a `weight`, a `kind`, a `first_day` and a `last_day`. | The items and the pairs |
 | `Pool.new(relation, rules)` | Applies `Rules`: a `weighting` of `:uniform` or `:popularity`, and optionally the allowed `kinds` and the `day`. Make one pool for each set of rules, and reuse it. | The items |
 | `Pool.with_day_per_request(relation, weighting, kinds)` | Makes a pool with no day, to which every request has to bring one. It indexes the items by type and day. Leaving out `kinds` allows every type. | The items. It takes about ten times as long as `Pool.new` |
-| `pool.draw(requests, bits)` | Returns a `Sample` for each `Request`, with its `draws` and its `shortfall`. A request has a `member` and a `count`, and may have its own `day` and `kinds`. Each call of `bits` has to return 64 random bits, and if it fails then so does the batch. | The draws, each of which is logarithmic. Also, once for each member in the batch, the smaller of its links and its non-links. For a request with its own day or types, see below |
+| `pool.draw(requests, bits)` | Returns a `Sample` for each `Request`, with its `draws` and its `shortfall`. A request has a `member` and a `count`, and may have its own `day` and `kinds`, and items to `keep`. Each call of `bits` has to return 64 random bits, and if it fails then so does the batch. | The draws and kept items, each of which is logarithmic, and the ids in the lists to keep. Also, once for each member in the batch, the smaller of its links and its non-links. For a request with its own day or types, see below |
 
 - **Chances** are exact fractions. Each is the item's weight over the weight of the candidates that were left for that draw. It isn't the chance of being somewhere in the sample.
 - **A request never repeats an item.** Requests are independent, so to draw with replacement, make many requests for one pair each.
@@ -42,6 +42,37 @@ demo/main.stet also uses types and dates. Build it with `stet build demo/main.st
 - **Members and items have separate ids.** For an undirected graph, list each link in both directions, and hold out each node's pair with itself.
 
 With a million items and 5.5 million pairs, one core took about 1 s to make the relation, 5 ms to make a pool and 0.5 s for each million draws. Drawing a million for a single request took 2.5 s.
+
+## Keeping the items from an earlier sample
+To make a saved sample larger, list its items' ids in `keep`. Only the rest are drawn.
+
+```stet
+import pairs/absent { Item, Pool, Relation, Request, Rules }
+import random
+
+fn main() {
+  items = [(1, 90), (2, 40), (3, 25), (4, 10)].map(((id, weight)) => Item { id, weight })
+  pool = Pool.new(Relation.new(items, []), Rules { weighting: :popularity })
+  saved: List<Int> = [4, 1]
+
+  var rng = random.new(2027)
+  for sample in pool.draw([Request { member: 7, count: 3, keep: saved }], () => rng.next()) {
+    for draw in sample.draws { Console.print("item {draw.pair.item}, with chance {draw.chance}") }
+  }
+}
+```
+```text
+item 4, with chance 1/1
+item 1, with chance 1/1
+item 2, with chance 40/65
+```
+
+- **The sample begins with the kept items,** in your order. Each has the chance 1/1 and uses no word, whatever its weight, even 0.
+- **They count toward `count`,** and any beyond that are left off. An id that's listed twice counts once, at its first place.
+- **An item that's now ruled out isn't kept.** That's one whose pair is known or held out, or that's unavailable on the request's day, or of a type that the pool or the request forbids. It doesn't count, so the next on your list or a draw takes its place. If you need the very same pairs, compare the start of the sample with your list.
+- **An id that isn't among the items** fails the batch with `UnknownKeptItem` before any word is read, wherever it is in its list. Its `position` is that of the first such request, counted from 0, and its `item` is that request's first such id. A missing day anywhere in the batch is reported first.
+
+It works in any pool, and a list affects only its own request. With a million items, keeping one took from 0.3 to 1.7 times as long as drawing one. To find them, a relation holds a table of its items' ids, which takes about 35 MB for a million.
 
 ## Giving dates
 An item's `first_day` and `last_day` are each a `DayLimit`, which is `:on(date)` or `:no_limit`. Leaving one out means no limit. Both ends are included, and if an allowed item has a date, `Pool.new` needs a `day` in its rules.
@@ -131,21 +162,24 @@ member 8 on 2027-01-10, short by 1
 ### What the time grows with
 In a pool from `with_day_per_request`, it doesn't depend on the number of days, the order of the requests or the size of the batches.
 - **Each request** takes time for the square root of the number of items, once for each type that it names, or just once if it uses the pool's. It also takes time for the smaller of its member's links and non-links, and a little for each type that there is.
-- **Each draw** takes time for the square root of the number of items.
+- **Each draw or kept item** takes time for the square root of the number of items.
 
 A pool from `Pool.new` keeps no index. So a batch that has requests with their own day or types also takes time for all the items: once for each such request, or about ten times if there are more than ten. For many such batches, use `with_day_per_request`.
 
-With a million dated items of 20 types and 2.5 million pairs, making the pool and serving 36,500 shuffled requests for 20 pairs took about 4 s and under 500 MB, in one batch or in batches of 100. A pool for each of their 7,300 days and types took about 200 s on the same machine.
+With a million dated items of 20 types and 2.5 million pairs, making the pool and serving 36,500 shuffled requests for 20 pairs took about 2 s and 520 MB, in one batch or in batches of 100. A pool for each of their 7,300 days and types took about 45 s on the same machine.
 
 ## What's proved
-These hold for any data and any random words, in both kinds of pool. proved.stet states the first seven from the user's data to the samples.
-- A known or held-out pair is never returned, and nor is an item that's unavailable on the request's day, or of a type that the pool or the request forbids.
-- A request gets as many different items as it asked for, or else all of the member's candidates and the exact shortfall.
-- Each draw takes one ticket, with no retry, and returns the item that holds it. Each candidate that's left holds exactly as many tickets as its weight, and there are no others. The reported chance is that weight over their total.
+These hold for any data and any random words, in both kinds of pool. proved.stet states the first ten from the user's data to the samples.
+- A known or held-out pair is never returned, and nor is an item that's unavailable on the request's day, or of a type that the pool or the request forbids. That holds for an item on a list to keep, too.
+- A sample begins with the other items on its request's list, once each, in order and up to its count. Each has the chance 1/1 and takes no ticket, and none is drawn again.
+- A request gets as many different items as it asked for, or else its kept items, all of the member's other candidates and the exact shortfall.
+- Each item that isn't kept takes one ticket, with no retry, and is the one that holds it. Each candidate that's left, after the kept items and the earlier draws, holds exactly as many tickets as its weight, and there are no others. The reported chance is that weight over their total.
 - The words from `bits` are tried in order and unchanged, and none is dropped or used twice.
-- A request has the same candidates, holding the same tickets, as in an ordinary pool made for its day and for the types that both it and its pool allow.
-- Good data gets its samples, unless `bits` fails or is stuck, or the rules or a request lack a day that they need. If `bits` fails, you get its failure.
+- A request with no list keeps nothing, and has all of its candidates, whatever other requests keep.
+- A request has the same kept items and the same candidates, holding the same tickets, as in an ordinary pool made for its day and for the types that both it and its pool allow.
+- Good data gets its samples, unless `bits` fails or is stuck, the rules or a request lack a day that they need, or an id to keep isn't among the items. If `bits` fails, you get its failure.
 - If every request has to bring a day, `UndatedRequest` gives the position of the first that doesn't, and no word is read.
+- If no day is missing, `UnknownKeptItem` gives the first request that keeps an unknown id, and its first such id, and no word is read.
 - A ticket comes from the first usable word, and every ticket comes from the same number of 64-bit words. The bits are called stuck after exactly 128 unusable words in a row.
 - `Relation.new` fails exactly when the data is bad (NOTES.md says what that means), and `Pool.new` exactly when it needs a day. Each names a fault that's really there, and `DayNeeded` names the first item that needs the day.
 - The tree of undrawn tickets stays balanced, whatever order the draws come in.
@@ -161,11 +195,13 @@ The proofs stop in two places.
 - That this page's programs print what it shows (test/readme.sh).
 - That a program doesn't compile if it gives a date or a set of types that may be missing as a limit of an item, the rules or a request (test/missing_limits.sh), and that the rules' day is the only input that may be none (test/no_optional_inputs.sh).
 
-A plain model that draws slips from a hat also checks the proved rules from outside. It has to give the same pairs, chances and shortfalls from the same words. Its cases include weights that add up to the largest Int, words that are passed over in the middle of a batch, rules with no day, and requests with their own days and types in both kinds of pool.
+A plain model that draws slips from a hat also checks the proved rules from outside. It has to give the same pairs, chances and shortfalls from the same words. Its cases include weights that add up to the largest Int, words that are passed over in the middle of a batch, rules with no day, and requests with their own days, types and lists to keep in both kinds of pool.
 
-test/scale.stet runs the sizes above and checks the samples. It prints the times, and fails if a batch for a heavily linked member, or one very large request, takes 30 times as long as an ordinary batch. It sets no limit in seconds, since those depend on the machine. It also checks that threads which share a pool get what each would get alone.
+test/scale.stet runs the sizes above and checks the samples. It prints the times, and fails if a batch for a heavily linked member, or one very large request, takes 30 times as long as an ordinary batch, or if keeping items takes five times as long as drawing them. It sets no limit in seconds, since those depend on the machine. It also checks that threads which share a pool get what each would get alone.
 
-test/dated_scale.stet runs the 36,500 requests. It checks their samples against 100 of the 7,300 pools, and scales up the time of those. It fails if one pool isn't ten times as fast, if it takes over 1 GB, or if threads that share the pool get other samples. slow/every_group.stet does the same with all 7,300, and isn't run with the other tests.
+test/dated_scale.stet runs the 36,500 requests. It checks their samples against 100 of the 7,300 pools, and scales up the time of those. It fails if one pool isn't ten times as fast, if it takes over 1 GB, if keeping half of each sample changes the other half or takes five times as long, or if threads that share the pool get other samples. slow/every_group.stet does the same with all 7,300, and isn't run with the other tests.
+
+test/make_pool.stet makes ordinary pools over a million dated items of 20 types. It fails unless a pool for one type is quicker to make than one for every type. They took about 6 ms and 13 ms.
 
 ## What's checked at run time
 - That a request's count isn't negative.
