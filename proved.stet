@@ -195,9 +195,6 @@ pub proof fn is_as_in_ordinary_pool(
     == weights_for(plain, items, known, held_out, ordinary)
   claim kept_for(request, items, known, held_out, rules)
     == kept_for(plain, items, known, held_out, ordinary)
-
-  prove eligible_for(request, items, known, held_out, rules)
-    == eligible_for(plain, items, known, held_out, ordinary)
 }
 
 // For a request with no list, the claims above are about all of its draws and all of its
@@ -323,11 +320,6 @@ proof fn right_is_harmless(
   prove every turn, draw in sample.draws {
     draw.pair.member == request.member and is_eligible(draw.pair.item, items, eligible)
   } by {
-    if turn < kept.size {
-      prove draw == sample.draws[..kept.size][turn]
-      prove kept.has(draw.pair.item)
-    } else {
-      prove draw == sample.draws[kept.size..][turn - kept.size]
-    }
+    if turn < kept.size { prove draw == sample.draws[..kept.size][turn] }
   }
 }

@@ -170,7 +170,6 @@ fn Pool.cache_for(self, request: Request, edit remainders: Map<Int, Remainder>) 
   if request.has_own_limits() { return none }
   if remainders.position(request.member) is some(entry) { return entry }
 
-  proof plain_requests_agree(self, request)
   remainders.position_or_insert(request.member, @remainder_for(request, totals))
 }
 
@@ -187,7 +186,6 @@ fn Pool.source_for(
   claim result.candidates().are_valid() and result.candidates().weights() == @weights_for(request)
 
   if @weights is :fixed(totals) and entry is some(cached) {
-    proof plain_requests_agree(self, request)
     :cached(totals, remainders.value_at(cached))
   } else if batch_index is some(index) {
     :selection(@selection_for(request, index))
@@ -203,8 +201,6 @@ fn Pool.check_kept_ids(self, requests: [Request]) fails UnknownKeptItem {
   claim if fails unknown { is_first_unknown(unknown, requests, @items()) }
 
   for position, request in requests {
-    invariant not keep_unknown_id(requests[..position], @items())
-
     if request.keep.first_where(id => @relation.position_of(id) is none) is some(item) {
       fail UnknownKeptItem { position, item }
     }
@@ -659,11 +655,4 @@ proof fn one_more_sample(
   )
 
   claim pool.were_won_by(samples, requests, earlier + its_own)
-}
-
-// A request with no limits of its own has weights that only depend on its member.
-proof fn plain_requests_agree(pool: Pool, request: Request) {
-  require not request.has_own_limits()
-  claim request.weights_of(pool.items(), pool.rules) == pool.rules.weights_of(pool.items())
-  claim pool.weights_for(request) == pool.weights_for(Request { member: request.member, count: 0 })
 }

@@ -71,10 +71,6 @@ pub fn Remainder.before(self, position: Size, totals: Totals) -> Int {
   claim result == first_ticket(@kept, position)
 
   original = totals.before(position)
-  prove every later in 0..@runs.size {
-    every earlier in 0..later { @first_tickets[earlier] <= @first_tickets[later] }
-  }
-
   begun = @first_tickets.partition_point(first => first <= original)
   proof runs_line_up(@kept, @all, @runs, @run_totals.weights, begun)
   proof lies_between_runs(@kept, @all, @runs, begun, position)
@@ -83,7 +79,6 @@ pub fn Remainder.before(self, position: Size, totals: Totals) -> Int {
   // The position is either in the last run that has begun, or in the gap after it.
   run = begun - 1
   proof runs_line_up(@kept, @all, @runs, @run_totals.weights, run)
-  proof loses_tickets(@kept, @all, 0, @runs[run].start)
   min(@run_totals.before(run) + (original - @first_tickets[run]), @run_totals.before(begun))
 }
 
@@ -185,18 +180,10 @@ proof fn lies_between_runs(kept: [Int], all: [Int], runs: [Run], begun: Int, pos
       )
     }
 
-  if next < position { tickets_ascend(all, next, position) }
-  prove position <= next
   tickets_ascend(kept, position, next)
-  if begun == 0 {
-    gap_is_empty(kept, 0, position)
-  } else {
+  if begun > 0 {
     run = runs[begun - 1]
     loses_tickets(kept, all, min(run.start, position), max(run.start, position))
-    if position > run.end {
-      gap_is_empty(kept, position, next)
-    } else if position >= run.start {
-      same_weights_same_tickets(kept, all, run.start, position)
-    }
+    if position > run.end { gap_is_empty(kept, position, next) }
   }
 }

@@ -100,7 +100,6 @@ pub fn Selection.before(self, position: Size) -> Int {
   block = position / @index.blocks.size
   proof blocks_line_up(@index.blocks, @block_totals.weights, @kept, @index.blocks.count)
   prove block <= @index.blocks.count
-  proof blocks_line_up(@index.blocks, @block_totals.weights, @kept, block)
   var tickets = @block_totals.before(block)
   for earlier in block * @index.blocks.size..position {
     invariant tickets == first_ticket(@kept, earlier)

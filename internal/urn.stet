@@ -83,21 +83,16 @@ pub fn Urn.take_out(edit self, take positions: List<Size>) {
 
   // Going from the last to the first, a cut doesn't move the tickets that have yet to be cut.
   positions.sort()
-  prove every later in 0..positions.size {
-    every earlier in 0..later { positions[earlier] < positions[later] }
-  }
 
   spec full = @candidates.weights()
   for turn, position in reverse positions {
-    invariant @candidates.are_valid() and @candidates.weights() == full
-    invariant is_subset(@weights, full) and traces_back(@undrawn.numbers(), @weights, full)
     invariant every other, weight in @weights {
       weight == if any each in positions[turn..] { each == other } { 0 } else { full[other] }
     }
 
+    // Nothing up to this position has been cut, so its tickets still have the candidates' numbers.
     prove @weights[..position + 1] == full[..position + 1]
     prove first_ticket(@weights, position) == first_ticket(full, position)
-    prove first_ticket(@weights, position) + @weights[position] == first_ticket(full, position + 1)
     proof cut_traces_back(@undrawn.numbers(), @weights, full, position)
     @undrawn = @undrawn.without(@candidates.before(position), @candidates.before(position + 1))
     @weights = proof_only(@weights.with_item_at(position, 0))
