@@ -169,25 +169,34 @@ A pool from `Pool.new` keeps no index. So a batch that has requests with their o
 With a million dated items of 20 types and 2.5 million pairs, making the pool and serving 36,500 shuffled requests for 20 pairs took about 2 s and 520 MB, in one batch or in batches of 100. A pool for each of their 7,300 days and types took about 45 s on the same machine.
 
 ## What's proved
-These hold for any data and any random words, in both kinds of pool. proved.stet states the first ten from the user's data to the samples.
-- A known or held-out pair is never returned, and nor is an item that's unavailable on the request's day, or of a type that the pool or the request forbids. That holds for an item on a list to keep, too.
-- A sample begins with the other items on its request's list, once each, in order and up to its count. Each has the chance 1/1 and takes no ticket, and none is drawn again.
-- A request gets as many different items as it asked for, or else its kept items, all of the member's other candidates and the exact shortfall.
-- Each item that isn't kept takes one ticket, with no retry, and is the one that holds it. Each candidate that's left, after the kept items and the earlier draws, holds exactly as many tickets as its weight, and there are no others. The reported chance is that weight over their total.
-- The words from `bits` are tried in order and unchanged, and none is dropped or used twice.
-- A request with no list keeps nothing, and has all of its candidates, whatever other requests keep.
-- A request has the same kept items and the same candidates, holding the same tickets, as in an ordinary pool made for its day and for the types that both it and its pool allow.
-- Good data gets its samples, unless `bits` fails or is stuck, the rules or a request lack a day that they need, or an id to keep isn't among the items. If `bits` fails, you get its failure.
+These hold for any data and any words from `bits`, in both kinds of pool. proved.stet states the rules for a batch, from your data to its samples.
+
+An item is *ruled out* for a request if its pair is known or held out, if it's unavailable on the request's day, or if the pool or the request forbids its type. The others are the request's *candidates*, apart from those of weight 0 in a pool by popularity. In a uniform pool, every weight counts as 1.
+
+**What a sample has**
+- An item that's ruled out is never returned, even if it's on the list to keep.
+- A sample begins with the items on its list to keep that aren't ruled out, once each, in order and up to its count. Each has the chance 1/1 and uses no word, and none is drawn again.
+- A request gets as many different items as it asked for. If there are too few, it gets its kept items, all of its other candidates and the exact shortfall.
+- A request with no list keeps nothing and loses no candidates, whatever other requests keep.
+- A request with its own day or types keeps and draws the same items, from the same words, as in an ordinary pool made for its day and for the types that both it and its pool allow.
+
+**How an item is drawn**
+- A draw is a raffle. Each candidate that hasn't been kept or drawn holds as many *tickets* as its weight, and there are no other tickets. One is picked and its holder is drawn, with no retry. The reported chance is the holder's tickets over all of them.
+- The next usable word picks the ticket, and every ticket has the same number of 64-bit words that pick it. The words that are left over when 2^64 is divided among the tickets are *unusable*.
+- The words are tried in order and unchanged. None is used twice, and only an unusable one is passed over.
+
+**When a call fails**
+- `Relation.new` fails exactly when the data is bad (NOTES.md says what that means), and names a fault that's really there.
+- `Pool.new` fails exactly when the rules have no day and an allowed item has a date. `DayNeeded` names the first such item.
 - If every request has to bring a day, `UndatedRequest` gives the position of the first that doesn't, and no word is read.
 - If no day is missing, `UnknownKeptItem` gives the first request that keeps an unknown id, and its first such id, and no word is read.
-- A ticket comes from the first usable word, and every ticket comes from the same number of 64-bit words. The bits are called stuck after exactly 128 unusable words in a row.
-- `Relation.new` fails exactly when the data is bad (NOTES.md says what that means), and `Pool.new` exactly when it needs a day. Each names a fault that's really there, and `DayNeeded` names the first item that needs the day.
-- The tree of undrawn tickets stays balanced, whatever order the draws come in.
-- No index is out of range, no sum of weights overflows, and a batch ends.
+- If `bits` fails, you get its failure. After exactly 128 unusable words in a row, you get `StuckBits`.
+- Every other batch ends and returns its samples. No index is out of range, and no sum of weights overflows.
 
-The proofs stop in two places.
-- They count words and tickets, and don't speak of probability. The reported chances are the real ones if your words are uniform and independent, which is up to you.
+**Where the proofs stop**
+- They count words and tickets, and don't speak of probability. The reported chances are the real ones if your words are uniform and independent, which is up to you. `StuckBits` doesn't check that: a source that always gives 0 is accepted.
 - They take `bits` to be a source that gives any list of words and then fails. They don't cover anything else that your own function does, such as panicking or never returning.
+- They set no limit on time or memory, which are only measured. It's just proved that the tree which holds a request's undrawn tickets stays balanced, whatever order the draws come in.
 
 ## What's only tested
 - The failures' messages, and how a chance is printed or turned into a float.
@@ -205,4 +214,4 @@ test/make_pool.stet makes ordinary pools over a million dated items of 20 types.
 
 ## What's checked at run time
 - That a request's count isn't negative.
-- The depth of that tree's recursion, and that its heights fit.
+- That the tree of undrawn tickets isn't too deep for the stack, and that its heights fit.
