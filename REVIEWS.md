@@ -27,3 +27,26 @@ README.md or NOTES.md names each of these, and each can spoil an evaluation with
 - 127 and 128 unusable words, a missing day after an unknown id, and the frequencies of 700,000 draws after a kept item.
 - A million items with 20 to a million types, skewed weights, tied dates and ids 2^32 apart. Keeping took 0.3 to 2.1 times as long as drawing.
 - Requests that keep nothing, against commit 311fc39. Their samples' checksums were the same, and so were their times, within this machine's noise.
+
+## 2027-01-08, a second review, of commit fdd3861
+I looked where the review above didn't. The code hasn't changed, so its findings stand. I found no wrong sample and no panic, and one more bug of speed.
+
+### Bug
+**Requests that allow many types take minutes where seconds would do.**
+- Input: a million items, with ids from 0, the weight `1 + id % 997`, the type `"t{id % 1000}"` and a first day `id % 367 - 2` days after 2027-01-01. `Pool.with_day_per_request(relation, :popularity)` gets a batch of 100 requests for each day of 2027. Each is for 20 pairs, for a member with no links, and allows every type but "t999". Naming all the others is a request's only way to leave out one category.
+- Right answer: the samples within seconds. This pool was asked for as the faster replacement for a pool for each day and set of types. Those 365 pools gave samples with the same checksum in 13 s.
+- What it did: it took 139 s, not counting the making of the requests. With the 999 types given to the pool instead it took 1.9 s, but that only suits requests that share their types.
+- README.md does say that a request takes time for each type that it names, and the owner's own job names one of 20. It doesn't warn that this pool can then be 11 times as slow as the way that it replaces. Unlike bug 1 above, this needs no links.
+
+### For the owner to decide
+- **Growing a sample with the seed that first drew it skews it, and the chances still look fair.** In a uniform pool of six items, 120,000 members each ask for two, with `random.new(2027)`. A rerun with that seed asks for four, keeping those two. Each item should then be in about 80,000 samples, but items 1 and 6 were in about 77,200, and items 2 and 5 in about 82,500. With the seed 2028 for the rerun, all were within 210 of 80,000. Going from 20 to 40 of 60 items, the worst was 2% short, and with 1,000 items I saw no skew. README.md leaves independent words up to the user, but a rerun with a fixed seed is the natural way to use `keep`. Should its section on keeping say to change the seed?
+- **Plain requests for a heavily linked member stall if they come one at a time.** With the items above, member 7 is linked to every even item. In a `Pool.new` by popularity for 2027-12-31, 36,500 requests for 20 pairs took 281 s with a call for each, and 3.4 s in batches of 100. README.md gives this cost for each member in a batch, and larger batches avoid it, so I don't count it as a bug. But the owner has only accepted slow small batches for requests with their own days or types.
+- **A sample can't be saved as JSON, or printed whole.** The owner saves samples, but a caller's `data Saved { samples: List<Sample> }` with `Saved is Json` doesn't compile, and the caller isn't allowed to add the line for `Chance` that the error asks for. Nor does `"{sample}"` compile. `Saved is Bytes` does, and draws can be printed. Nothing promises either.
+
+### What I tried
+- Callers built as native code, JavaScript and Wasm. They gave the same checksum when keeping and then drawing all that's left of 100,000 items, with ids up to the largest Int and sums far beyond 2^53. `stet release` of the package passes.
+- Items, rules and requests read from JSON. A null, blank or malformed first day, and a negative count, are refused. `json.decode` skips a misspelled key such as `firstDay`, so that item has no limit.
+- Sources of bits that use the `Random` port, sleep, fail with the package's own `StuckBits` or draw from the same pool. Also 64 tasks, and 64 jobs on threads, that share a pool and keep items. Each got what it would alone.
+- 25 million pairs among 30 to 5 million members, batches of 5 million requests, item and member ids at nine spacings, and dates spread over two centuries. No step took over 18 s or 3 GB.
+- Keeping against drawing, on 100 to a million items, for members with up to 99.99% of the links, and with lists of up to a million ids. Keeping took 0.3 to 2.2 times as long, and 3.1 times in one run of just 12 ms.
+- Ordinary pools against commits 95574e6 and 311fc39, with undated items, types in random order, requests for one pair and batches of one. The checksums were the same, and the times were within this machine's noise.
