@@ -248,6 +248,42 @@ test "it agrees with the model on random relations" (
   expect_random_batch_agrees(items, weighting, day, edit rng)
 }
 
+// With this many items, some members' links are worth weighing just once for a batch.
+type LargeItemCount = Int where 70 <= it <= 150
+
+test "it agrees with the model on requests that have members, days and types in common" (
+  size: LargeItemCount,
+  weighting: Weighting,
+  seed: Int,
+) {
+  var rng = random.new(seed)
+  names = List.filled_by(12, n => "type {n}")
+  items =
+    List.filled_by(size, id => Item { ..random_item(id, edit rng), kind: names[rng.below(11)] })
+
+  // Each member has a twin with about as many links, but other ones.
+  twins = random_pairs(items, edit rng).map(pair => Pair { ..pair, member: pair.member + 5 })
+  known = random_pairs(items, edit rng)
+
+  var lists = List.filled_by(2, _ => names.filter(_ => rng.chance(0.8)))
+  requests = List.filled_by(80, _ => {
+    // Equal sets may have been built in different orders.
+    edit list = lists[rng.below(2)]
+    rng.shuffle(edit list)
+    Request {
+      member: rng.below(10),
+      count: rng.below(4),
+      day: if rng.chance(0.8) { :on(nth_day(rng.below(2))) } else { :from_pool },
+      kinds: if rng.chance(0.8) { :only(Set.of(list)) } else { :from_pool },
+      keep: List.filled_by(rng.below(2), _ => rng.below(size)),
+    }
+  })
+
+  allowed: Kinds = if rng.chance(0.5) { :only(Set.of(names[2..])) } else { :all }
+  rules = Rules { weighting, kinds: allowed, day: nth_day(rng.below(3)) }
+  expect_same_as_model(items, known, twins, rules, requests, Source { rng })
+}
+
 // The first is too large for a float to hold. The next two make a third and a quarter of the words
 // unusable.
 const large_totals = [(1 << 53) + 1, 0x5555_5555_5555_5556, (1 << 62) + 1, Int.max_value()]
