@@ -167,7 +167,7 @@ fn Pool.cache_for(self, request: Request, edit remainders: Map<Int, Remainder>) 
   claim if result is some(entry) { @is_entry_for(request, entry, remainders) }
 
   :fixed(totals) = @weights else return none
-  if request.has_own_limits() { return none }
+  if request.has_own_limits(@rules) { return none }
   if remainders.position(request.member) is some(entry) { return entry }
 
   remainders.position_or_insert(request.member, @remainder_for(request, totals))
@@ -216,7 +216,7 @@ fn Pool.index_for(self, requests: [Request]) -> Frozen<Index>? {
   claim if result is some(index) { index.catalog.is_for(@items(), @rules) }
 
   if @weights is :by_day(index) { return index }
-  if requests.count(request => request.has_own_limits()) <= index_cost { return none }
+  if requests.count(request => request.has_own_limits(@rules)) <= index_cost { return none }
   index_of(@relation, @rules)
 }
 
@@ -462,7 +462,7 @@ spec fn Pool.is_entry_for(
   remainders: Map<Int, Remainder>,
 ) -> Bool {
   opaque
-  not request.has_own_limits()
+  not request.has_own_limits(@rules)
     and 0 <= entry < remainders.size
     and @is_remainder_for(remainders.value_at(entry), request.member)
 }

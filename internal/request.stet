@@ -44,7 +44,10 @@ UnknownKeptItem is Shown {
   }
 }
 
-internal fn Request.has_own_limits(self) -> Bool { @day is :on(_) or @kinds is :only(_) }
+// Naming the day that the rules already have is the same as leaving it out.
+internal fn Request.has_own_limits(self, rules: Rules) -> Bool {
+  (@day is :on(day) and rules.day != day) or @kinds is :only(_)
+}
 
 internal fn Request.day_under(self, rules: Rules) -> Date? {
   if @day is :on(day) { day } else { rules.day }
