@@ -30,10 +30,14 @@ pub type Relation {
   items: Frozen<List<Item>>,
   positions: Frozen<Map<Int, Size>>,
   runs_by_member: Frozen<Map<Int, List<Run>>>,
+  // The runs of a member who has no pairs.
+  unpaired: Frozen<List<Run>>,
 }
   claim are_usable(@items.value) and have_distinct_ids(@items.value)
   claim is_index_of(@positions.value, @items.value)
   claim every _, runs in @runs_by_member.value { are_runs(runs, @items.value.size) }
+  claim are_runs(@unpaired.value, @items.value.size)
+    and every position in 0..@items.value.size { is_open(@unpaired.value, position) }
 
 // Neither a known pair nor a held-out one is ever drawn. Pairs may come in any order and may
 // repeat.
@@ -81,6 +85,7 @@ pub fn Relation.new(take items: List<Item>, known: [Pair], held_out: [Pair] = []
   }
 
   Relation {
+    unpaired: Frozen.of(open_runs([], items.size)),
     items: Frozen.of(items),
     positions: Frozen.of(positions),
     runs_by_member: Frozen.of(runs_by_member),
@@ -112,13 +117,13 @@ internal fn Relation.is_paired(self, member: Int, position: Size) -> Bool {
 }
 
 // Returns the positions of the items that the member isn't paired with.
-internal fn Relation.runs_for(self, member: Int) -> List<Run> {
+internal fn Relation.runs_for(self, member: Int) -> [Run] {
   claim are_runs(result, @item_list().size)
   claim every position in 0..@item_list().size {
     is_open(result, position) == @is_absent(member, position)
   }
 
-  @runs_by_member.value.get(member) else open_runs([], @items.value.size)
+  if @runs_by_member.value.get(member) is some(runs) { runs } else { @unpaired.value }
 }
 
 fn check_items(items: [Item]) fails BadData {

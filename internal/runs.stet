@@ -44,8 +44,17 @@ pub fn has_position(runs: [Run], position: Int) -> Bool {
   proved require are_runs(runs, Int.max_value())
   claim result == is_open(runs, position)
 
-  later = runs.partition_point(run => run.end <= position)
+  later = count_ended(runs, position)
   later < runs.size and runs[later].start <= position
+}
+
+// Returns how many of the runs lie wholly before the position.
+pub fn count_ended(runs: [Run], position: Int) -> Int {
+  proved require are_runs(runs, Int.max_value())
+  claim 0 <= result <= runs.size
+  claim every index, run in runs { (index < result) == (run.end <= position) }
+
+  runs.partition_point(run => run.end <= position)
 }
 
 // Returns the positions below `size` that the runs leave out. Some of these runs may be empty.

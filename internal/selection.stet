@@ -6,13 +6,13 @@ import ./catalog { Catalog, Filter }
 import ./index { Index }
 import ./raffle { are_weights, first_ticket, has_one_holder }
 import ./remainder { is_masked }
-import ./runs { Run, are_runs, end_before, gaps_between, has_position, is_open, position_count }
+import ./runs { Run, are_runs, count_ended, end_before, gaps_between, is_open, position_count }
 import ./totals { Holder, Totals }
 
 pub type Selection {
   index: read Index,
   filter: Filter,
-  runs: List<Run>,
+  runs: [Run],
   block_totals: Totals,
   // Each position's weight, which is 0 if it isn't a candidate.
   pub readonly kept: ProofOnly<List<Int>>,
@@ -23,7 +23,7 @@ pub type Selection {
   claim @index.blocks.are_sums(@block_totals.weights, @kept)
 
 // Visits the positions that are in the runs or those that aren't, whichever are fewer.
-pub fn Selection.new(index: Index, take filter: Filter, take runs: List<Run>) -> Selection {
+pub fn Selection.new(index: Index, take filter: Filter, runs: [Run]) -> Selection {
   proved require filter.kinds.size == index.catalog.kind_count()
     and are_runs(runs, index.catalog.slots.size)
   claim is_masked(result.kept, (old filter).weights_of(index.catalog.slots), old runs)
@@ -71,25 +71,17 @@ pub fn Selection.holder(self, ticket: Int) -> Holder {
   proof blocks_line_up(@index.blocks, @block_totals.weights, @kept, @index.blocks.count)
   block = @block_totals.holder(ticket)
   proof blocks_line_up(@index.blocks, @block_totals.weights, @kept, block.position)
-  var position = block.position * @index.blocks.size, offset = block.offset
-  loop {
-    invariant 0 <= position < @kept.size
-      and offset >= 0
-      and first_ticket(@kept, position) + offset == ticket
-    decreases @index.catalog.slots.size - position
-
-    weight = @filter.tickets_for(@index.catalog.slots[position])
-    if weight > 0 and has_position(@runs, position) {
-      if offset < weight {
-        proof has_one_holder(@kept, position, ticket)
-        return Holder { position, weight, offset }
-      }
-
+  start = block.position * @index.blocks.size
+  var offset = block.offset
+  for run in @runs[count_ended(@runs, start)..] {
+    for position in max(run.start, start)..run.end {
+      weight = @filter.tickets_for(@index.catalog.slots[position])
+      if offset < weight { return Holder { position, weight, offset } }
       offset -= weight
     }
-
-    position += 1
   }
+
+  never
 }
 
 // Returns how many tickets belong to earlier positions.
@@ -100,12 +92,13 @@ pub fn Selection.before(self, position: Size) -> Int {
   block = position / @index.blocks.size
   proof blocks_line_up(@index.blocks, @block_totals.weights, @kept, @index.blocks.count)
   prove block <= @index.blocks.count
+  start = block * @index.blocks.size
   var tickets = @block_totals.before(block)
-  for earlier in block * @index.blocks.size..position {
-    invariant tickets == first_ticket(@kept, earlier)
-
-    weight = @filter.tickets_for(@index.catalog.slots[earlier])
-    if weight > 0 and has_position(@runs, earlier) { tickets += weight }
+  for run in @runs[count_ended(@runs, start)..] {
+    if run.start >= position { break }
+    for earlier in max(run.start, start)..min(run.end, position) {
+      tickets += @filter.tickets_for(@index.catalog.slots[earlier])
+    }
   }
 
   tickets

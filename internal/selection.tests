@@ -13,8 +13,8 @@ test "every ticket has the holder that it would if all the items were weighed" {
   rules = Rules { weighting: :popularity }
   request = Request { member: 7, count: 1, kinds: :only(Set.of(["type 0"])) }
   index = Index.new(Catalog.new(items, rules))
-  selection =
-    Selection.new(index, index.catalog.filter_for(request, rules), open_runs(excluded, size))
+  runs = open_runs(excluded, size)
+  selection = Selection.new(index, index.catalog.filter_for(request, rules), runs)
 
   totals = Totals.new(items.map(item => if item.kind == "type 0" and item.id % 5 >= links {
     item.weight
