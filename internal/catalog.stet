@@ -8,7 +8,12 @@ import ./request { Request }
 // An item's tickets while it's available, its type's number, and its days' numbers.
 pub data Slot { weight: Int, kind: Size, first: i32, last: i32 }
 
-// A day's number, and whether each type is allowed.
+// A day's number, and the numbers of the allowed types, or none for all. They're in ascending
+// order, so requests with the same day and types have equal limits.
+pub data Limits { day: i32, kinds: List<Size>? }
+
+// The same, with whether each type is allowed. That's quicker to test, but takes room for every
+// type.
 pub data Filter { day: i32, kinds: List<Bool> }
 
 pub fn Filter.tickets_for(self, slot: Slot) -> Int {
@@ -58,22 +63,37 @@ pub fn Catalog.new(items: [Item], rules: Rules) -> Catalog {
 
 pub fn Catalog.kind_count(self) -> Size { @kind_numbers.size }
 
-pub fn Catalog.filter_for(self, request: Request, rules: Rules) -> Filter {
-  claim @is_filter_for(result, request, rules)
-
-  var kinds = List.filled(@kind_count(), request.kinds is :from_pool)
-  if request.kinds is :only(names) {
-    for name in names {
-      invariant every other, number in @kind_numbers {
-        kinds[number] == (names.has(other) and not _rest.has(other))
-      }
-
-      if @kind_numbers.get(name) is some(kind) { kinds[kind] = true }
-    }
-  }
+pub fn Catalog.limits_for(self, request: Request, rules: Rules) -> Limits {
+  claim @are_limits_for(result, request, rules)
 
   // There's only no day if no allowed item has dates, and then all days are alike.
-  Filter { day: i32(request.day_under(rules)?.day_number() else 0), kinds }
+  day = i32(request.day_under(rules)?.day_number() else 0)
+  :only(names) = request.kinds else return Limits { day, kinds: none }
+
+  var kinds = List<Size>()
+  for name in names {
+    invariant every other, number in @kind_numbers {
+      kinds.has(number) == (names.has(other) and not _rest.has(other))
+    }
+
+    if @kind_numbers.get(name) is some(kind) { kinds.push(kind) }
+  }
+
+  kinds.sort_by_int(kind => kind)
+  Limits { day, kinds }
+}
+
+pub fn Catalog.filter_for(self, limits: Limits) -> Filter {
+  proved require limits.are_below(@kind_count())
+  claim result.kinds.size == @kind_count()
+  claim result.weights_of(@slots) == limits.weights_of(@slots)
+
+  var kinds = List.filled(@kind_count(), limits.kinds is none)
+  if limits.kinds is some(allowed) {
+    for kind in allowed { kinds[kind] = true }
+  }
+
+  Filter { day: limits.day, kinds }
 }
 
 fn number_of(limit: DayLimit, unlimited: i32) -> i32 {
@@ -92,16 +112,32 @@ pub spec fn Filter.weight_of(self, slot: Slot) -> Int {
 
 pub spec fn Filter.weights_of(self, slots: [Slot]) -> [Int] { slots.map(slot => @weight_of(slot)) }
 
+pub spec fn Limits.are_below(self, kind_count: Int) -> Bool {
+  if @kinds is some(kinds) {
+    every kind in kinds { kind < kind_count }
+  } else {
+    true
+  }
+}
+
+spec fn Limits.allow(self, kind: Size) -> Bool {
+  if @kinds is some(kinds) { kinds.has(kind) } else { true }
+}
+
+pub spec fn Limits.weights_of(self, slots: [Slot]) -> [Int] {
+  slots.map(slot => if @allow(slot.kind) { slot.weight_on(@day) } else { 0 })
+}
+
 pub spec fn Catalog.is_for(self, items: [Item], rules: Rules) -> Bool {
   @slots.size == items.size
     and every position, slot in @slots { is_slot_for(slot, items[position], rules, @kind_numbers) }
 }
 
-pub spec fn Catalog.is_filter_for(self, filter: Filter, request: Request, rules: Rules) -> Bool {
-  filter.kinds.size == @kind_numbers.size
-    and (if request.day_under(rules) is some(day) { filter.day == day.day_number() } else { true })
+pub spec fn Catalog.are_limits_for(self, limits: Limits, request: Request, rules: Rules) -> Bool {
+  limits.are_below(@kind_numbers.size)
+    and (if request.day_under(rules) is some(day) { limits.day == day.day_number() } else { true })
     and every name, number in @kind_numbers {
-      filter.kinds[number] == if request.kinds is :only(names) { names.has(name) } else { true }
+      limits.allow(number) == if request.kinds is :only(names) { names.has(name) } else { true }
     }
 }
 
@@ -121,15 +157,15 @@ spec fn is_numbering(numbers: Map<Text, Size>) -> Bool {
   }
 }
 
-// The filter weighs the slots just as the request weighs the items.
-pub proof fn filter_agrees(
+// The limits weigh the slots just as the request weighs the items.
+pub proof fn limits_agree(
   catalog: Catalog,
-  filter: Filter,
+  limits: Limits,
   request: Request,
   items: [Item],
   rules: Rules,
 ) {
-  require catalog.is_for(items, rules), catalog.is_filter_for(filter, request, rules)
+  require catalog.is_for(items, rules), catalog.are_limits_for(limits, request, rules)
   require request.day is :on(_) or every item in items { not rules.lack_day_for(item) }
-  claim filter.weights_of(catalog.slots) == request.weights_of(items, rules)
+  claim limits.weights_of(catalog.slots) == request.weights_of(items, rules)
 }

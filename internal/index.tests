@@ -21,7 +21,7 @@ fn weights_in_january(day: Int, kinds: RequestKinds) -> List<Int> {
 
   index = Index.new(Catalog.new(items, rules))
   request = Request { member: 7, count: 1, day: :on(january(day)), kinds }
-  index.weigh(index.catalog.filter_for(request, rules))
+  index.weigh(index.catalog.filter_for(index.catalog.limits_for(request, rules)))
 }
 
 test "an item counts from its first day to its last" {

@@ -1,7 +1,7 @@
 // Draws absent pairs.
 
 import ./bits { StuckBits, Ticket, every_word_was_tried, random_ticket, tickets_taken, words_read }
-import ./catalog { Catalog, filter_agrees }
+import ./catalog { Catalog, limits_agree }
 import ./index { Index }
 import ./items { DayNeeded, Item, Kinds, Rules, Weighting }
 import ./keeping {
@@ -12,6 +12,7 @@ import ./relation { Pair, Relation }
 import ./remainder { Remainder }
 import ./request { Count, Request, UndatedRequest, UnknownKeptItem }
 import ./selection { Selection }
+import ./selector { Selector }
 import ./totals { Totals }
 import ./urn { Candidates, Urn }
 
@@ -126,17 +127,18 @@ pub fn Pool.draw<E>(self, requests: [Request], bits: fn() -> u64 fails E) -> Lis
 
   @check_kept_ids(requests)
   batch_index = @index_for(requests)
+  var selector = @selector_for(requests, batch_index)
 
   // A member with many links tends to have many requests, so its exclusions are subtracted once.
   var remainders = Map<Int, Remainder>(), samples = List<Sample>()
   for done, request in requests {
     invariant samples.size == done and @are_right(samples, requests)
     invariant @were_won_by(samples, requests, tickets_taken()) and every_word_was_tried()
-    invariant @are_remainders(remainders)
+    invariant @are_remainders(remainders) and @can_use(selector)
 
     spec earlier = tickets_taken()
     entry = @cache_for(request, edit remainders)
-    source = @source_for(request, entry, remainders, batch_index)
+    source = @source_for(request, done, entry, remainders, edit selector)
     samples.push(@sample(request, source.candidates(), bits))
     proof one_more_sample(self, samples, requests, earlier, tickets_taken()[earlier.size..])
     prove tickets_taken() == earlier + tickets_taken()[earlier.size..]
@@ -176,19 +178,21 @@ fn Pool.cache_for(self, request: Request, edit remainders: Map<Int, Remainder>) 
 fn Pool.source_for(
   self,
   request: Request,
+  turn: Int,
   entry: Int?,
   remainders: Map<Int, Remainder>,
-  batch_index: Frozen<Index>?,
+  edit selector: Selector?,
 ) -> Source {
-  proved require if batch_index is some(index) { index.catalog.is_for(@items(), @rules) }
+  proved require @can_use(selector)
   proved require request.day is :on(_) or not @needs_days()
   proved require if entry is some(cached) { @is_entry_for(request, cached, remainders) }
   claim result.candidates().are_valid() and result.candidates().weights() == @weights_for(request)
+  claim @can_use(selector)
 
   if @weights is :fixed(totals) and entry is some(cached) {
     :cached(totals, remainders.value_at(cached))
-  } else if batch_index is some(index) {
-    :selection(@selection_for(request, index))
+  } else if edit selector is some(indexed) {
+    :selection(@selection_for(request, turn, edit indexed))
   } else {
     totals = @totals_for(request)
     remainder = @remainder_for(request, totals)
@@ -220,14 +224,29 @@ fn Pool.index_for(self, requests: [Request]) -> Frozen<Index>? {
   index_of(@relation, @rules)
 }
 
-fn Pool.selection_for(self, request: Request, index: Index) -> Selection {
-  proved require index.catalog.is_for(@items(), @rules)
-  proved require request.day is :on(_) or not @needs_days()
-  claim result.kept == @weights_for(request)
+fn Pool.selector_for(self, requests: [Request], batch_index: Frozen<Index>?) -> Selector? {
+  proved require if batch_index is some(index) { index.catalog.is_for(@items(), @rules) }
+  claim @can_use(result)
 
-  filter = index.catalog.filter_for(request, @rules)
-  proof filter_agrees(index.catalog, filter, request, @items(), @rules)
-  Selection.new(index, filter, @relation.runs_for(request.member))
+  some(index) = batch_index else return none
+  var selector = Selector.new(index, @relation)
+  for turn, request in requests {
+    if request.has_own_limits(@rules) {
+      selector.plan(turn, request.member, index.catalog.limits_for(request, @rules))
+    }
+  }
+
+  selector
+}
+
+fn Pool.selection_for(self, request: Request, turn: Int, edit selector: Selector) -> Selection {
+  proved require @owns(selector)
+  proved require request.day is :on(_) or not @needs_days()
+  claim result.kept == @weights_for(request) and @owns(selector)
+
+  limits = selector.index.catalog.limits_for(request, @rules)
+  proof limits_agree(selector.index.catalog, limits, request, @items(), @rules)
+  selector.select(turn, request.member, limits)
 }
 
 fn Pool.totals_for(self, request: Request) -> Totals {
@@ -443,6 +462,15 @@ pub spec fn Pool.is_made_from(self, relation: Relation, rules: Rules) -> Bool {
         and @weights_for(request)[position] == if is_eligible { rules.weight_of(item) } else { 0 }
     }
   }
+}
+
+spec fn Pool.owns(self, selector: Selector) -> Bool {
+  identical(selector.relation, @relation) and selector.index.catalog.is_for(@items(), @rules)
+}
+
+spec fn Pool.can_use(self, selector: Selector?) -> Bool {
+  opaque
+  if selector is some(indexed) { @owns(indexed) } else { true }
 }
 
 spec fn Pool.is_remainder_for(self, remainder: Remainder, member: Int) -> Bool {

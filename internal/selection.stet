@@ -22,37 +22,16 @@ pub type Selection {
   claim is_masked(@kept, @filter.weights_of(@index.catalog.slots), @runs)
   claim @index.blocks.are_sums(@block_totals.weights, @kept)
 
-// Visits the positions that are in the runs or those that aren't, whichever are fewer.
-pub fn Selection.new(index: Index, take filter: Filter, runs: [Run]) -> Selection {
+// `sums` has the weight that the filter gives to the positions of these runs, in each block.
+pub fn Selection.new(index: Index, take filter: Filter, runs: [Run], sums: [Int]) -> Selection {
+  from index, runs
   proved require filter.kinds.size == index.catalog.kind_count()
     and are_runs(runs, index.catalog.slots.size)
-  claim is_masked(result.kept, (old filter).weights_of(index.catalog.slots), old runs)
+  proved require index.blocks.are_sums(sums, masked(filter.weights_of(index.catalog.slots), runs))
+  spec kept = masked((old filter).weights_of(index.catalog.slots), runs)
+  claim result.kept == kept
 
-  spec weights = filter.weights_of(index.catalog.slots)
-  spec kept = masked(weights, runs)
   proof masked_fits(index.catalog, filter, runs)
-  prove every block in 0..index.blocks.count {
-    0 <= index.blocks.weight_before(kept.size, block, kept) <= Int.max_value()
-  } by {
-    block_is_part(index.blocks, kept.size, block, kept)
-  }
-
-  size = index.catalog.slots.size
-  sums = if position_count(runs) <= size / 2 {
-    weigh(runs, index, filter)
-  } else {
-    all = index.weigh(filter)
-    gaps = gaps_between(runs, size)
-    linked = weigh(gaps, index, filter)
-    prove every block in 0..all.size {
-      all[block] - linked[block] == index.blocks.weight_before(size, block, kept)
-    } by {
-      block_adds_up(index.blocks, size, block, weights, kept, masked(weights, gaps))
-    }
-
-    List.filled_by(all.size, block => all[block] - linked[block])
-  }
-
   proof blocks_line_up(index.blocks, sums, kept, sums.size)
   Selection { index, filter, runs, block_totals: Totals.new(sums), kept: proof_only(kept) }
 }
@@ -105,7 +84,7 @@ pub fn Selection.before(self, position: Size) -> Int {
 }
 
 // Returns the weight that the filter gives to the positions of these runs, in each block.
-fn weigh(runs: [Run], index: Index, filter: Filter) -> List<Int> {
+pub fn weigh(runs: [Run], index: Index, filter: Filter) -> List<Int> {
   proved require filter.kinds.size == index.catalog.kind_count()
     and are_runs(runs, index.catalog.slots.size)
   spec kept = masked(filter.weights_of(index.catalog.slots), runs)
@@ -131,7 +110,36 @@ fn weigh(runs: [Run], index: Index, filter: Filter) -> List<Int> {
   sums
 }
 
-spec fn masked(weights: [Int], runs: [Run]) -> [Int] {
+// Returns the same as `weigh`, but visits the positions that the runs leave out. `all` has the
+// weight that the filter gives to each whole block.
+pub fn subtract_gaps(all: [Int], runs: [Run], index: Index, filter: Filter) -> List<Int> {
+  proved require filter.kinds.size == index.catalog.kind_count()
+    and are_runs(runs, index.catalog.slots.size)
+  spec weights = filter.weights_of(index.catalog.slots)
+  proved require index.blocks.are_sums(all, weights)
+  spec kept = masked(weights, runs)
+  claim index.blocks.are_sums(result, kept)
+
+  proof masked_fits(index.catalog, filter, runs)
+  prove every block in 0..index.blocks.count {
+    0 <= index.blocks.weight_before(kept.size, block, kept) <= Int.max_value()
+  } by {
+    block_is_part(index.blocks, kept.size, block, kept)
+  }
+
+  size = index.catalog.slots.size
+  gaps = gaps_between(runs, size)
+  linked = weigh(gaps, index, filter)
+  prove every block in 0..all.size {
+    all[block] - linked[block] == index.blocks.weight_before(size, block, kept)
+  } by {
+    block_adds_up(index.blocks, size, block, weights, kept, masked(weights, gaps))
+  }
+
+  List.filled_by(all.size, block => all[block] - linked[block])
+}
+
+pub spec fn masked(weights: [Int], runs: [Run]) -> [Int] {
   range_list(0, weights.size)
     .map(position => if is_open(runs, position) { weights[position] } else { 0 })
 }

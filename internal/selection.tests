@@ -14,7 +14,10 @@ test "every ticket has the holder that it would if all the items were weighed" {
   request = Request { member: 7, count: 1, kinds: :only(Set.of(["type 0"])) }
   index = Index.new(Catalog.new(items, rules))
   runs = open_runs(excluded, size)
-  selection = Selection.new(index, index.catalog.filter_for(request, rules), runs)
+  filter = index.catalog.filter_for(index.catalog.limits_for(request, rules))
+  sums = weigh(runs, index, filter)
+  expect subtract_gaps(index.weigh(filter), runs, index, filter) == sums
+  selection = Selection.new(index, filter, runs, sums)
 
   totals = Totals.new(items.map(item => if item.kind == "type 0" and item.id % 5 >= links {
     item.weight
