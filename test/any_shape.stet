@@ -1,5 +1,6 @@
-// Draws jobs of many shapes over a million items. However the members are linked, one pool has to
-// give the same samples as a pool for each day and set of types, as fast and within 1 GB.
+// Draws jobs of many shapes over a million items. However the members are linked, and however many
+// types their requests name, one pool has to give the same samples as a pool for each day and set
+// of types, as fast and within 1 GB.
 
 import absent { Kinds, Pair, Pool, Relation, Rules }
 import random
@@ -21,9 +22,14 @@ fn make_relation(edit rng: random.Rng) -> Relation {
   Relation.new(make_items(), known)
 }
 
+// A request names this share of the types.
+const shares = [0.002, 0.01, 0.1, 0.5, 0.998]
+
 fn random_kinds(edit rng: random.Rng) -> Kinds {
   if rng.chance(0.3) { return :all }
-  :only(Set.of(List.filled_by(1 + rng.below(3), _ => "t{rng.below(1000)}")))
+
+  share = shares[rng.below(shares.size)]
+  :only(Set.of(List.filled_by(1000, n => "t{n}").filter(_ => rng.chance(share))))
 }
 
 // The member's requests are mixed with those of members who have no links.
