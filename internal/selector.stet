@@ -5,16 +5,24 @@ import ./catalog { Filter, Limits }
 import ./index { Index }
 import ./memo { Memo }
 import ./relation { Relation }
-import ./runs { position_count }
+import ./runs { Run, are_runs, position_count }
 import ./selection { Selection, masked, subtract_gaps, weigh }
+
+// Adding up this many types is a small part of a request's time, so it isn't worth any memory.
+const few_kinds = 4
 
 pub type Selector {
   pub readonly index: read Index,
   pub readonly relation: read Relation,
+  // The weights of many types on one day, for any member.
+  by_limits: Memo<Limits>,
   // The weights that are left once a heavily linked member's links are subtracted.
   by_member: Memo<(Int, Limits)>,
 }
   claim @relation.item_list().size == @index.catalog.slots.size
+  claim every limits, sums in @by_limits.sums {
+    @index.blocks.are_sums(sums, limits.weights_of(@index.catalog.slots))
+  }
   claim every key, sums in @by_member.sums {
     @index.blocks.are_sums(sums, weights_for(key.0, key.1, @index, @relation))
   }
@@ -22,32 +30,42 @@ pub type Selector {
 pub fn Selector.new(index: Index, relation: Relation) -> Selector {
   proved require relation.item_list().size == index.catalog.slots.size
 
-  Selector { index, relation, by_member: Memo.new() }
+  Selector { index, relation, by_limits: Memo.new(), by_member: Memo.new() }
 }
 
 // Call this for each request in order, before any is selected. It only affects time and memory.
 pub fn Selector.plan(edit self, turn: Int, member: Int, limits: Limits) {
+  if limits.kinds is some(kinds) and kinds.size > few_kinds { @by_limits.plan(limits, turn) }
   if @is_slow_to_weigh(member) { @by_member.plan((member, limits), turn) }
 }
 
-pub fn Selector.select(edit self, turn: Int, member: Int, take limits: Limits) -> Selection {
-  claim result.kept == weights_for(member, old limits, @index, @relation)
+pub fn Selector.select(edit self, turn: Int, member: Int, limits: Limits) -> Selection {
+  from self
+  proved require limits.are_below(@index.catalog.kind_count())
+  claim result.kept == weights_for(member, limits, @index, @relation)
 
   filter = @index.catalog.filter_for(limits)
+  runs = @relation.runs_for(member)
   key = (member, limits)
-  sums = @by_member.sums.get(key) else @weigh(member, filter)
+  sums = @by_member.sums.get(key) else @weigh(turn, runs, limits, filter)
   @by_member.offer(key, turn, sums)
   @by_member.end_turn(key, turn)
-  Selection.new(@index, filter, @relation.runs_for(member), sums)
+  @by_limits.end_turn(limits, turn)
+  Selection.new(@index, filter, runs, sums)
 }
 
-// Visits the member's links or its non-links, whichever are fewer.
-fn Selector.weigh(self, member: Int, filter: Filter) -> List<Int> {
+// Visits the positions that are in the runs or those that aren't, whichever are fewer.
+fn Selector.weigh(edit self, turn: Int, runs: [Run], limits: Limits, filter: Filter) -> List<Int> {
   proved require filter.kinds.size == @index.catalog.kind_count()
+    and are_runs(runs, @index.catalog.slots.size)
+  proved require filter.weights_of(@index.catalog.slots) == limits.weights_of(@index.catalog.slots)
+  claim @index.blocks.are_sums(result, masked(filter.weights_of(@index.catalog.slots), runs))
 
-  runs = @relation.runs_for(member)
   if position_count(runs) <= @index.catalog.slots.size / 2 { return weigh(runs, @index, filter) }
-  subtract_gaps(@index.weigh(filter), runs, @index, filter)
+
+  all = @by_limits.sums.get(limits) else @index.weigh(filter)
+  @by_limits.offer(limits, turn, all)
+  subtract_gaps(all, runs, @index, filter)
 }
 
 // Every request takes time for each block anyway, so it isn't worth any memory to save fewer visits
