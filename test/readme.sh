@@ -19,3 +19,17 @@ for expected in "$folder"/*.txt; do
   stet run "${expected%.txt}.stet" > "$folder/printed"
   diff "$expected" "$folder/printed"
 done
+
+# A user who follows an example of keeping mustn't end up using the same words twice. So it has to
+# show where the kept items came from, and no example may start one seed over.
+for example in "$folder"/*.stet; do
+  if grep -qw keep "$example" && [ "$(grep -c '\.draw(' "$example")" -lt 2 ]; then
+    echo "$example keeps items without showing the draw that they came from"
+    exit 1
+  fi
+
+  if [ -n "$(grep -o 'random\.new([^)]*)' "$example" | sort | uniq -d)" ]; then
+    echo "$example uses a seed twice"
+    exit 1
+  fi
+done
