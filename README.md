@@ -46,25 +46,39 @@ With a million items and 5.5 million pairs, one core took about 1 s to make the 
 ## Keeping the items from an earlier sample
 To make a saved sample larger, list its items' ids in `keep`. Only the rest are drawn.
 
+**A rerun needs fresh words,** from another seed or from going on with the same source. Never start again from a seed that drew any of the kept items. The words that picked those would pick the new ones too, so the new items would depend on the old. That skews the sample while its chances still look fair, and the package can't tell that words were used before. When 120,000 samples grew from two of six items to four with their first seed, items that should each have been in about 80,000 were in as few as 77,175 and as many as 82,667.
+
 ```stet
-import pairs/absent { Item, Pool, Relation, Request, Rules }
+import pairs/absent { Item, Pool, Relation, Request, Rules, Sample }
 import random
+
+fn show(title: Str, sample: Sample) {
+  Console.print(title)
+  for draw in sample.draws { Console.print("  item {draw.pair.item}, with chance {draw.chance}") }
+}
 
 fn main() {
   items = [(1, 90), (2, 40), (3, 25), (4, 10)].map(((id, weight)) => Item { id, weight })
   pool = Pool.new(Relation.new(items, []), Rules { weighting: :popularity })
-  saved: List<Int> = [4, 1]
 
   var rng = random.new(2027)
-  for sample in pool.draw([Request { member: 7, count: 3, keep: saved }], () => rng.next()) {
-    for draw in sample.draws { Console.print("item {draw.pair.item}, with chance {draw.chance}") }
-  }
+  sample = pool.draw([Request { member: 7, count: 2 }], () => rng.next())[0]
+  show("drawn", sample)
+
+  // Each rerun needs a seed of its own. Starting again from 2027 would skew the sample.
+  var fresh = random.new(2028)
+  rerun = Request { member: 7, count: 3, keep: sample.draws.map(draw => draw.pair.item) }
+  show("grown", pool.draw([rerun], () => fresh.next())[0])
 }
 ```
 ```text
-item 4, with chance 1/1
-item 1, with chance 1/1
-item 2, with chance 40/65
+drawn
+  item 1, with chance 90/165
+  item 3, with chance 25/75
+grown
+  item 1, with chance 1/1
+  item 3, with chance 1/1
+  item 2, with chance 40/50
 ```
 
 - **The sample begins with the kept items,** in your order. Each has the chance 1/1 and uses no word, whatever its weight, even 0.

@@ -20,7 +20,8 @@ pub data Request {
   day: RequestDay = :from_pool,
   kinds: RequestKinds = :from_pool,
   // The ids of items that the sample begins with, and that count toward `count`. One is left out if
-  // it's paired with the member, unavailable, or of a forbidden type.
+  // it's paired with the member, unavailable, or of a forbidden type. Don't draw the rest with the
+  // words that drew these, as the same seed would, or the sample is skewed.
   keep: List<Int> = [],
 }
 
