@@ -115,7 +115,7 @@ proof fn runs_line_up(kept: [Int], all: [Int], runs: [Run], run_weights: [Int], 
   }
 }
 
-proof fn gap_is_empty(weights: [Int], start: Int, end: Int) {
+pub proof fn gap_is_empty(weights: [Int], start: Int, end: Int) {
   require 0 <= start <= end <= weights.size
   require every position in start..end { weights[position] == 0 }
   claim first_ticket(weights, end) == first_ticket(weights, start)

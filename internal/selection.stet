@@ -5,7 +5,7 @@ import ./blocks { block_adds_up, block_is_part, blocks_line_up, sums_skip_gap }
 import ./catalog { Catalog, Filter }
 import ./index { Index }
 import ./raffle { are_weights, first_ticket, has_one_holder }
-import ./remainder { is_masked }
+import ./remainder { gap_is_empty, is_masked }
 import ./runs { Run, are_runs, count_ended, end_before, gaps_between, is_open, position_count }
 import ./totals { Holder, Totals }
 
@@ -52,14 +52,27 @@ pub fn Selection.holder(self, ticket: Int) -> Holder {
   proof blocks_line_up(@index.blocks, @block_totals.weights, @kept, block.position)
   start = block.position * @index.blocks.size
   var offset = block.offset
-  for run in @runs[count_ended(@runs, start)..] {
+  for next in count_ended(@runs, start)..@runs.size {
+    invariant offset >= 0
+      and first_ticket(@kept, max(end_before(@runs, next), start)) + offset == ticket
+
+    run = @runs[next]
+    proof gap_is_empty(@kept, max(end_before(@runs, next), start), max(run.start, start))
     for position in max(run.start, start)..run.end {
+      invariant offset >= 0 and first_ticket(@kept, position) + offset == ticket
+
       weight = @filter.tickets_for(@index.catalog.slots[position])
-      if offset < weight { return Holder { position, weight, offset } }
+      prove weight == @kept[position]
+      if offset < weight {
+        proof has_one_holder(@kept, position, ticket)
+        return Holder { position, weight, offset }
+      }
+
       offset -= weight
     }
   }
 
+  proof gap_is_empty(@kept, max(end_before(@runs, @runs.size), start), @kept.size)
   never
 }
 
@@ -73,13 +86,26 @@ pub fn Selection.before(self, position: Size) -> Int {
   prove block <= @index.blocks.count
   start = block * @index.blocks.size
   var tickets = @block_totals.before(block)
-  for run in @runs[count_ended(@runs, start)..] {
-    if run.start >= position { break }
+  for next in count_ended(@runs, start)..@runs.size {
+    invariant tickets == first_ticket(@kept, end_before(@runs, next).clamp(start, position))
+
+    run = @runs[next]
+    proof gap_is_empty(
+      @kept,
+      end_before(@runs, next).clamp(start, position),
+      run.start.clamp(start, position),
+    )
+    if run.start >= position { return tickets }
+
     for earlier in max(run.start, start)..min(run.end, position) {
+      invariant tickets == first_ticket(@kept, earlier)
+
+      prove @filter.weight_of(@index.catalog.slots[earlier]) == @kept[earlier]
       tickets += @filter.tickets_for(@index.catalog.slots[earlier])
     }
   }
 
+  proof gap_is_empty(@kept, end_before(@runs, @runs.size).clamp(start, position), position)
   tickets
 }
 
