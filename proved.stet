@@ -1,6 +1,7 @@
 // The package's rules from end to end, in terms of what the user supplied. This file is only here
 // for its proofs, and users can't import it.
 
+import json
 import ./absent {
   Item, Pair, Pool, Relation, Request, Rules, Sample, UndatedRequest, UnknownKeptItem,
 }
@@ -211,6 +212,12 @@ pub proof fn empty_list_changes_nothing(
   spec kept = kept_for(request, items, known, held_out, rules)
   spec weights = weights_for(request, items, known, held_out, rules)
   claim kept.is_empty() and weights_without(kept, items, weights) == weights
+}
+
+// A sample that's saved as JSON reads back exactly as it was, alone or in a list.
+pub proof fn samples_read_back(sample: Sample, samples: List<Sample>) {
+  claim json.try_decode<Sample>(json.encode(sample)) == sample
+  claim json.try_decode<List<Sample>>(json.encode(samples)) == samples
 }
 
 // The user's source of bits, which has a name so that claims can follow its calls.
