@@ -88,6 +88,42 @@ grown
 
 It works in any pool, and a list affects only its own request. With a million items, keeping one took from 0.3 to 1.7 times as long as drawing one. To find them, a relation holds a table of its items' ids, which takes about 35 MB for a million.
 
+## Saving and printing samples
+A sample writes as JSON and reads back equal, alone, in a list or inside a record of your own. So do a draw, a pair and a chance, which is written as its two whole numbers, unreduced.
+
+```stet
+import pairs/absent { Item, Pool, Relation, Request, Rules, Sample }
+import io
+import json { Json }
+import random
+
+data Run is Json { seed: Int, samples: List<Sample> }
+
+fn main() {
+  items = [(1, 90), (2, 40), (3, 25), (4, 10)].map(((id, weight)) => Item { id, weight })
+  pool = Pool.new(Relation.new(items, []), Rules { weighting: :popularity })
+
+  seed = 2027
+  var rng = random.new(seed)
+  run = Run { seed, samples: pool.draw([Request { member: 7, count: 1 }], () => rng.next()) }
+  io.save("samples.json", json.encode(run))
+
+  saved = json.decode<Run>(io.read("samples.json"))
+  Console.print("read back equal: {saved == run}")
+  Console.print(json.encode(saved.samples[0]))
+  Console.print("{saved.samples[0]}")
+}
+```
+```text
+read back equal: true
+{"member":7,"draws":[{"pair":{"member":7,"item":1},"chance":{"weight":90,"total":165}}],"shortfall":0}
+Sample { member: 7, shortfall: 0, draws: [Draw { pair: Pair { member: 7, item: 1 }, chance: 90/165 }] }
+```
+
+- **Save the seed too,** so that you can choose another if you grow the samples later.
+- **Reading fails with a `json.Error`** if a field is missing or of the wrong type, or the shortfall is negative. It doesn't check a sample against your data.
+- **Every digit of a number is written.** Some other readers, such as JavaScript's, round one of over 15 digits.
+
 ## Giving dates
 An item's `first_day` and `last_day` are each a `DayLimit`, which is `:on(date)` or `:no_limit`. Leaving one out means no limit. Both ends are included, and if an allowed item has a date, `Pool.new` needs a `day` in its rules.
 

@@ -1,5 +1,6 @@
 // Draws absent pairs.
 
+import json { Json }
 import ./bits { StuckBits, Ticket, every_word_was_tried, random_ticket, tickets_taken, words_read }
 import ./catalog { Catalog, limits_agree }
 import ./index { Index }
@@ -19,7 +20,7 @@ import ./urn { Candidates, Urn }
 // The exact fraction weight / total, which isn't reduced. `total` is the weight of all the
 // candidates that were left for this draw, so it leaves out the request's kept items and earlier
 // draws. A kept item's chance is 1/1.
-pub data Chance { weight: Int, total: Int }
+pub data Chance is Json { weight: Int, total: Int }
 
 pub fn Chance.to_float(self) -> F64 { F64(@weight) / F64(@total) }
 
@@ -27,11 +28,18 @@ Chance is Shown {
   fn text(self) -> Text { "{@weight}/{@total}" }
 }
 
-pub data Draw { pair: Pair, chance: Chance }
+pub data Draw is Json { pair: Pair, chance: Chance }
 
 // The answer to one request. The draws begin with its kept items, and the rest are in the order
 // that they were made. `shortfall` is how many more were asked for than there were to give.
-pub data Sample { member: Int, draws: List<Draw>, shortfall: Count }
+pub data Sample is Json { member: Int, draws: List<Draw>, shortfall: Count }
+
+// A user can't print a package's record that holds a list, unless it has this line.
+Sample is Shown {
+  fn text(self) -> Text {
+    "Sample \{ member: {@member}, shortfall: {@shortfall}, draws: {@draws} }"
+  }
+}
 
 // A relation's items as one set of rules weighs them. Drawing doesn't change a pool.
 pub type Pool { relation: Relation, rules: Rules, weights: Weights }

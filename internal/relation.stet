@@ -1,9 +1,10 @@
 // The user's items and pairs, checked once and indexed by member.
 
+import json { Json }
 import ./items { Item }
 import ./runs { Run, are_runs, has_position, is_open, open_runs }
 
-pub data Pair { member: Int, item: Int }
+pub data Pair is Json { member: Int, item: Int }
 
 // Why the data was refused. Each case but the last holds an item's id.
 pub type BadData =

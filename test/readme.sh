@@ -15,8 +15,9 @@ awk -v folder="$folder" '
   file { sub("^import pairs/", "import "); print > file }
 ' README.md
 
+# A program runs in that folder, so that any file it saves is removed too.
 for expected in "$folder"/*.txt; do
-  stet run "${expected%.txt}.stet" > "$folder/printed"
+  (cd "$folder" && stet run "$(basename "$expected" .txt).stet" > printed)
   diff "$expected" "$folder/printed"
 done
 

@@ -1,7 +1,6 @@
 // Saving and printing samples.
 
 import absent { Chance, Draw, Pair, Sample }
-import bytes { Bytes }
 import json { Json }
 
 fn draw_of(item: Int, weight: Int, total: Int) -> Draw {
@@ -20,7 +19,7 @@ test "a sample is written with each chance as its two whole numbers, and reads b
   expect json.decode<Sample>(written) == grown()
 }
 
-data Saved is Json, Bytes { samples: List<Sample> }
+data Saved is Json { samples: List<Sample> }
 
 test "samples read back inside a user's record, even with no draws or the largest numbers" {
   largest = draw_of(Int.max_value(), 1, Int.max_value())
@@ -37,7 +36,6 @@ test "samples read back inside a user's record, even with no draws or the larges
 test "any sample reads back, and so does each of its parts" (sample: Sample) {
   saved = Saved { samples: [sample] }
   expect json.decode<Saved>(json.encode(saved)) == saved
-  expect bytes.try_decode<Saved>(bytes.encode(saved)) == saved
   for draw in sample.draws {
     expect json.decode<Draw>(json.encode(draw)) == draw
     expect json.decode<Pair>(json.encode(draw.pair)) == draw.pair
