@@ -1,5 +1,6 @@
-// Makes ordinary pools over a million dated items, and prints how long one takes. A pool for one
-// type needn't look at the other types' dates, so it has to be quicker than a pool for every type.
+// Makes ordinary pools over a million dated items, and prints how long one takes. A pool for one or
+// two types needn't look at the other types' dates, so it has to be quicker than a pool for every
+// type.
 
 import absent { Item, Kinds, Pool, Relation, Request, Rules }
 import random
@@ -42,18 +43,22 @@ fn time_to_make(relation: Relation, kinds: Kinds, day: Date) -> Int {
 
 fn main() {
   relation = make_relation()
-  var for_one = List<Int>(), for_all = List<Int>()
+  var for_one = List<Int>(), for_two = List<Int>(), for_all = List<Int>()
   for n in 0..pool_count {
     day = nth_day(2 * 365 + 3 * n)
     for_one.push(time_to_make(relation, :only(Set.of([kind_of(n)])), day))
+    for_two.push(time_to_make(relation, :only(Set.of([kind_of(n), kind_of(n + 1)])), day))
     for_all.push(time_to_make(relation, :all, day))
   }
 
   for_one.sort()
+  for_two.sort()
   for_all.sort()
   Console.print("the median pool for one type: {for_one[pool_count / 2]} us")
+  Console.print("the median pool for two types: {for_two[pool_count / 2]} us")
   Console.print("the median pool for every type: {for_all[pool_count / 2]} us")
 
   // The best times are the ones that other work on the machine disturbs least.
   if for_one[0] >= for_all[0] { panic("a pool for one type is no quicker to make") }
+  if for_two[0] >= for_all[0] { panic("a pool for two types is no quicker to make") }
 }
