@@ -1,6 +1,7 @@
 // Makes ordinary pools over a million dated items, and prints how long one takes. A pool for one or
 // two types needn't look at the other types' dates, so it has to be quicker than a pool for every
 // type.
+// And for any number of types, making a pool has to keep up with a plain pass over the items.
 
 import absent { Item, Kinds, Pool, Relation, Request, Rules }
 import random
@@ -10,14 +11,17 @@ const item_count = 1_000_000
 const kind_count = 20
 const pool_count = 120
 
+// A pool takes about as long as the plain pass, and this leaves room for a noisy machine.
+const max_percent_of_plain = 125
+
 fn nth_day(n: Int) -> Date { Date.of(2027, 1, 1)?.plus_days(n) else panic("not a date") }
 
 fn kind_of(number: Int) -> Text { "type {number % kind_count}" }
 
 // The types are interleaved. An item arrives within three years, and stays for up to 700 days.
-fn make_relation() -> Relation {
+fn make_items() -> List<Item> {
   var rng = random.new(1)
-  items = List.filled_by(item_count, id => {
+  List.filled_by(item_count, id => {
     first = rng.below(3 * 365)
     Item {
       id,
@@ -27,8 +31,6 @@ fn make_relation() -> Relation {
       last_day: :on(nth_day(first + rng.below(701))),
     }
   })
-
-  Relation.new(items, [])
 }
 
 fn time_to_make(relation: Relation, kinds: Kinds, day: Date) -> Int {
@@ -41,8 +43,52 @@ fn time_to_make(relation: Relation, kinds: Kinds, day: Date) -> Int {
   took.micros()
 }
 
-fn main() {
-  relation = make_relation()
+// This is the work that Pool.new did before requests had their own days and types.
+fn time_plain_pass(items: [Item], kinds: Kinds, day: Date) -> Int {
+  start = Clock.monotonic()
+  weights = items.map(item => {
+    if kinds is :only(allowed) and not allowed.has(item.kind) { return 0 }
+    if item.first_day is :on(first) and day < first { return 0 }
+    if item.last_day is :on(last) and last < day { return 0 }
+    item.weight
+  })
+
+  var sums: List<Int> = [0], sum = 0
+  for weight in weights {
+    sum += weight
+    sums.push(sum)
+  }
+
+  took = Clock.monotonic() - start
+  if sums.last() == 0 { panic("no items") }
+  took.micros()
+}
+
+// The two take turns, so that other work on the machine slows both alike.
+fn check_against_plain_pass(items: [Item], relation: Relation, kinds: Kinds, days: [Date]) {
+  percents =
+    days.map(day => 100 * time_to_make(relation, kinds, day) / time_plain_pass(items, kinds, day))
+  median = percents.sorted()[days.size / 2]
+  count = if kinds is :only(allowed) { "{allowed.size}" } else { "all" }
+  Console.print("{count} of the types, near {days[0]}: {median}% of a plain pass")
+  if median > max_percent_of_plain { panic("a pool took longer than a plain pass") }
+}
+
+fn check_any_types(items: [Item], relation: Relation) {
+  var rng = random.new(2), names = List.filled_by(kind_count, kind_of)
+
+  // Few items are available in the first four months, and many in the third year.
+  for (first, span) in [(0, 120), (2 * 365, 365)] {
+    days = List.filled_by(21, _ => nth_day(first + rng.below(span)))
+    check_against_plain_pass(items, relation, :all, days)
+    for count in [1, 2, 3, 5, 10, 19] {
+      rng.shuffle(edit names)
+      check_against_plain_pass(items, relation, :only(Set.of(names[..count])), days)
+    }
+  }
+}
+
+fn check_few_types(relation: Relation) {
   var for_one = List<Int>(), for_two = List<Int>(), for_all = List<Int>()
   for n in 0..pool_count {
     day = nth_day(2 * 365 + 3 * n)
@@ -61,4 +107,11 @@ fn main() {
   // The best times are the ones that other work on the machine disturbs least.
   if for_one[0] >= for_all[0] { panic("a pool for one type is no quicker to make") }
   if for_two[0] >= for_all[0] { panic("a pool for two types is no quicker to make") }
+}
+
+fn main() {
+  items = make_items()
+  relation = Relation.new(items, [])
+  check_any_types(items, relation)
+  check_few_types(relation)
 }
