@@ -48,13 +48,20 @@ internal fn Rules.tickets_for(self, item: Item) -> Int fails DayNeeded {
     result == if @admit(item) { @weight_of(item) } else { 0 }
   }
 
-  // A test of the dates is slow, since the processor can't predict it. A single type is quicker to
-  // compare, and spares most items that test.
-  if @kinds is :only(kinds) and kinds.size == 1 and kinds.key_at(0) != item.kind { return 0 }
+  // The type comes first, since the processor can't predict a test of the dates, and a pool for a
+  // few types spares most items that test.
+  if @kinds is :only(kinds) and not kinds.has(item.kind) { return 0 }
 
-  if item.is_available_on(@day) { return @tickets_while_available(item) }
-  if @day is none and @kinds.include(item.kind) { fail DayNeeded { item: item.id } }
-  0
+  if item.first_day is :on(_) or item.last_day is :on(_) {
+    day = @day else fail DayNeeded { item: item.id }
+    if item.first_day is :on(first) and day < first { return 0 }
+    if item.last_day is :on(last) and last < day { return 0 }
+  }
+
+  match @weighting {
+    :uniform => 1
+    :popularity => item.weight
+  }
 }
 
 // The same, on any day when the item is available.

@@ -8,7 +8,7 @@ import ./items { DayNeeded, Item, Kinds, Rules, Weighting }
 import ./keeping {
   are_positions_of, have_no_repeats, is_first_unknown, keep_unknown_id, kept_from, weights_without,
 }
-import ./raffle { are_weights, holds }
+import ./raffle { are_weights, holds, tickets_ascend }
 import ./relation { Pair, Relation }
 import ./remainder { Remainder }
 import ./request { Count, Request, UndatedRequest, UnknownKeptItem }
@@ -65,13 +65,24 @@ pub fn Pool.new(relation: Relation, rules: Rules) -> Pool fails DayNeeded {
     result.is_made_from(relation, rules) and not result.needs_days()
   }
 
-  weights = relation.item_list().map(item => rules.tickets_for(item))
+  spec weights = rules.weights_of(items)
   proof sum_le(
     items,
     item => if rules.admit(item) { rules.weight_of(item) } else { 0 },
     item => rules.weight_of(item),
   )
-  Pool { relation, rules, weights: :fixed(Totals.new(weights)) }
+
+  // Listing the weights first would take a tenth longer.
+  var totals = Totals.with_room(relation.item_list().size)
+  for done, item in relation.item_list() {
+    invariant totals.weights == weights[..done]
+    invariant every earlier in items[..done] { not rules.lack_day_for(earlier) }
+
+    proof tickets_ascend(weights, done, done + 1)
+    totals.push(rules.tickets_for(item))
+  }
+
+  Pool { relation, rules, weights: :fixed(totals) }
 }
 
 // Makes a pool with no day, even over dated items. Every request to it has to bring one. It indexes

@@ -27,6 +27,23 @@ pub fn Totals.new(weights: [Int]) -> Totals {
   Totals { sums, weights: proof_only(weights) }
 }
 
+// Returns totals with no positions, and room to push this many.
+pub fn Totals.with_room(size: Size) -> Totals {
+  claim result.weights.is_empty()
+
+  var sums: List<Int> = [0]
+  sums.reserve(size)
+  Totals { sums, weights: proof_only([]) }
+}
+
+pub fn Totals.push(edit self, weight: Int) {
+  proved require 0 <= weight <= Int.max_value() - @weights.sum()
+  claim @weights == old @weights + [weight]
+
+  @sums.push(@total() + weight)
+  @weights = proof_only(@weights + [weight])
+}
+
 pub fn Totals.before(self, position: Size) -> Int {
   proved require position <= @weights.size
   claim result == first_ticket(@weights, position)
