@@ -79,7 +79,7 @@ pub fn Catalog.limits_for(self, request: Request, rules: Rules) -> Limits {
     if @kind_numbers.get(name) is some(kind) { kinds.push(kind) }
   }
 
-  kinds.sort_by_int(kind => kind)
+  kinds.sort()
   Limits { day, kinds }
 }
 

@@ -250,9 +250,7 @@ fn Pool.selector_for(self, requests: [Request], batch_index: Frozen<Index>?) -> 
   some(index) = batch_index else return none
   var selector = Selector.new(index, @relation)
   for turn, request in requests {
-    if request.has_own_limits(@rules) {
-      selector.plan(turn, request.member, index.catalog.limits_for(request, @rules))
-    }
+    if request.has_own_limits(@rules) { selector.plan(turn, request, @rules) }
   }
 
   selector

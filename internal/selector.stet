@@ -3,13 +3,17 @@
 
 import ./catalog { Filter, Limits }
 import ./index { Index }
+import ./items { Rules }
 import ./memo { Memo }
 import ./relation { Relation }
+import ./request { Request }
 import ./runs { Run, are_runs, position_count }
 import ./selection { Selection, masked, subtract_gaps, weigh }
 
 // Adding up this many types is a small part of a request's time, so it isn't worth any memory.
 const few_kinds = 4
+
+data MemberLimits { member: Int, limits: Limits }
 
 pub type Selector {
   pub readonly index: read Index,
@@ -17,14 +21,14 @@ pub type Selector {
   // The weights of many types on one day, for any member.
   by_limits: Memo<Limits>,
   // The weights that are left once a heavily linked member's links are subtracted.
-  by_member: Memo<(Int, Limits)>,
+  by_member: Memo<MemberLimits>,
 }
   claim @relation.item_list().size == @index.catalog.slots.size
   claim every limits, sums in @by_limits.sums {
     @index.blocks.are_sums(sums, limits.weights_of(@index.catalog.slots))
   }
   claim every key, sums in @by_member.sums {
-    @index.blocks.are_sums(sums, weights_for(key.0, key.1, @index, @relation))
+    @index.blocks.are_sums(sums, weights_for(key.member, key.limits, @index, @relation))
   }
 
 pub fn Selector.new(index: Index, relation: Relation) -> Selector {
@@ -34,23 +38,29 @@ pub fn Selector.new(index: Index, relation: Relation) -> Selector {
 }
 
 // Call this for each request in order, before any is selected. It only affects time and memory.
-pub fn Selector.plan(edit self, turn: Int, member: Int, limits: Limits) {
-  if limits.kinds is some(kinds) and kinds.size > few_kinds { @by_limits.plan(limits, turn) }
-  if @is_slow_to_weigh(member) { @by_member.plan((member, limits), turn) }
+pub fn Selector.plan(edit self, turn: Int, request: Request, rules: Rules) {
+  has_many_kinds = request.kinds is :only(names) and names.size > few_kinds
+  has_many_links = @is_slow_to_weigh(request.member)
+  if not has_many_kinds and not has_many_links { return }
+
+  limits = @index.catalog.limits_for(request, rules)
+  if has_many_kinds { @by_limits.plan(limits, turn) }
+  if has_many_links {
+    @by_member.plan(MemberLimits { member: request.member, limits }, turn)
+  }
 }
 
-pub fn Selector.select(edit self, turn: Int, member: Int, limits: Limits) -> Selection {
-  from self
+pub fn Selector.select(edit self, turn: Int, member: Int, take limits: Limits) -> Selection {
   proved require limits.are_below(@index.catalog.kind_count())
-  claim result.kept == weights_for(member, limits, @index, @relation)
+  claim result.kept == weights_for(member, old limits, @index, @relation)
 
   filter = @index.catalog.filter_for(limits)
   runs = @relation.runs_for(member)
-  key = (member, limits)
-  sums = @by_member.sums.get(key) else @weigh(turn, runs, limits, filter)
+  key = MemberLimits { member, limits }
+  sums = @by_member.sums.get(key) else @weigh(turn, runs, key.limits, filter)
   @by_member.offer(key, turn, sums)
   @by_member.end_turn(key, turn)
-  @by_limits.end_turn(limits, turn)
+  @by_limits.end_turn(key.limits, turn)
   Selection.new(@index, filter, runs, sums)
 }
 
