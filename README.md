@@ -210,13 +210,28 @@ member 8 on 2027-01-10, short by 1
 - In a pool from `with_day_per_request`, a request with no day fails the batch with `UndatedRequest`, before any word is read. Its `position` is that of the first such request, counted from 0.
 
 ### What the time grows with
-In a pool from `with_day_per_request`, it doesn't depend on the number of days, the order of the requests or the size of the batches.
-- **Each request** takes time for the square root of the number of items, once for each type that it names, or just once if it uses the pool's. It also takes time for the smaller of its member's links and non-links, and a little for each type that there is.
-- **Each draw or kept item** takes time for the square root of the number of items.
+In a pool from `with_day_per_request`, it doesn't depend on the order of a batch's requests.
+- **Each request, and each draw or kept item,** takes time for the square root of the number of items. A request also takes a little for each type that there is, and to look up each one that it names.
+- **Each different day and set of types in a batch** takes that square root again for each type in the set. That's shared by all the members who ask for it. A set of up to four types is quick to add up, so it's done for each request.
+- **A heavily linked member** takes time for the smaller of its links and non-links, once in each batch for each different day and set of types that it asks for. If those are few (up to about 2,000 with a million items), it's done for each request.
 
-A pool from `Pool.new` keeps no index. So a batch that has requests with their own day or types also takes time for all the items: once for each such request, or about ten times if there are more than ten. For many such batches, use `with_day_per_request`.
+What's shared takes 16 KB with a million items, for each such set or member on each day. It's dropped after the last request in the batch that needs it.
 
-With a million dated items of 20 types and 2.5 million pairs, making the pool and serving 36,500 shuffled requests for 20 pairs took about 2 s and 520 MB, in one batch or in batches of 100. A pool for each of their 7,300 days and types took about 45 s on the same machine.
+A pool from `Pool.new` keeps no index. So a batch that has requests with their own day or types also takes time for all the items. If there are up to ten such requests, each takes time for the items and for its member's links. If there are more, the batch makes an index, which takes about as long as ten of those, and the rest is as above. Naming the day that the pool already has costs nothing.
+
+These jobs have a million dated items, and 36,500 requests for 20 pairs over 365 days. The times include making the pools, and one pool took at most 520 MB.
+
+| The requests | One pool | A pool for each day and set of types |
+|-|-|-|
+| Each names one type of 20. They're shuffled, in one batch or in batches of 100 | 2.6 s | 80 s |
+| All are for a member who is linked to every second item, in one batch or in a batch for each day | 3.8 s | 8 s |
+| Each names 999 types of 1,000, in a batch for each day | 4.5 s | 9 s |
+
+**A pool for each day and set of types is still faster** in these cases, given with the times for one day's requests.
+- **Very many draws share a day and types,** since an ordinary pool's draws are logarithmic. The two break even at about 500 requests for 20 pairs, or 300 if each names 999 types. For 3,000, one pool took 110 ms against 50 ms.
+- **The requests that could share work are in different batches,** since nothing is held from one batch to the next. In batches of ten, 100 requests for that heavily linked member took 55 ms against 20 ms. One at a time they took 530 ms, and 100 that name 999 types took 140 ms. So send a day's requests together.
+- **Many different heavily linked members share a day,** above all if their links are side by side in the list of items, which an ordinary pool skips in one step. For 100 members with 100,000 such links each, one pool took 60 ms against 15 ms.
+- **There are fewer than about twenty days and sets of types in all,** so that the index doesn't pay for itself.
 
 ## What's proved
 These hold for any data and any words from `bits`, in both kinds of pool. proved.stet states the rules for a batch, from your data to its samples.
@@ -228,12 +243,15 @@ An item is *ruled out* for a request if its pair is known or held out, if it's u
 - A sample begins with the items on its list to keep that aren't ruled out, once each, in order and up to its count. Each has the chance 1/1 and uses no word, and none is drawn again.
 - A request gets as many different items as it asked for. If there are too few, it gets its kept items, all of its other candidates and the exact shortfall.
 - A request with no list keeps nothing and loses no candidates, whatever other requests keep.
-- A request with its own day or types keeps and draws the same items, from the same words, as in an ordinary pool made for its day and for the types that both it and its pool allow.
+- A request with its own day or types keeps and draws the same items, from the same words, as in an ordinary pool made for its day and for the types that both it and its pool allow. That holds whatever else is in its batch.
 
 **How an item is drawn**
 - A draw is a raffle. Each candidate that hasn't been kept or drawn holds as many *tickets* as its weight, and there are no other tickets. One is picked and its holder is drawn, with no retry. The reported chance is the holder's tickets over all of them.
 - The next usable word picks the ticket, and every ticket has the same number of 64-bit words that pick it. The words that are left over when 2^64 is divided among the tickets are *unusable*.
 - The words are tried in order and unchanged. None is used twice, and only an unusable one is passed over.
+
+**Saving**
+- Any sample, or list of samples, that's written as JSON reads back equal.
 
 **When a call fails**
 - `Relation.new` fails exactly when the data is bad (NOTES.md says what that means), and names a fault that's really there.
@@ -249,9 +267,11 @@ An item is *ruled out* for a request if its pair is known or held out, if it's u
 - They set no limit on time or memory, which are only measured. It's just proved that the tree which holds a request's undrawn tickets stays balanced, whatever order the draws come in.
 
 ## What's only tested
-- The failures' messages, and how a chance is printed or turned into a float.
-- That the tree of undrawn tickets stays small, and so does the index.
-- That this page's programs print what it shows (test/readme.sh).
+- The failures' messages, how samples and chances are printed, and how a chance is turned into a float.
+- The exact JSON of a sample, that it reads back inside your own records, and that a negative shortfall is refused.
+- That a sample which is grown with fresh words is fair.
+- That the tree of undrawn tickets stays small, and so do the index and what a batch holds for later requests.
+- That this page's programs print what it shows, and that none starts a seed over (test/readme.sh).
 - That a program doesn't compile if it gives a date or a set of types that may be missing as a limit of an item, the rules or a request (test/missing_limits.sh), and that the rules' day is the only input that may be none (test/no_optional_inputs.sh).
 
 A plain model that draws slips from a hat also checks the proved rules from outside. It has to give the same pairs, chances and shortfalls from the same words. Its cases include weights that add up to the largest Int, words that are passed over in the middle of a batch, rules with no day, and requests with their own days, types and lists to keep in both kinds of pool.
@@ -260,7 +280,11 @@ test/scale.stet runs the sizes above and checks the samples. It prints the times
 
 test/dated_scale.stet runs the 36,500 requests. It checks their samples against 100 of the 7,300 pools, and scales up the time of those. It fails if one pool isn't ten times as fast, if it takes over 1 GB, if keeping half of each sample changes the other half or takes five times as long, or if threads that share the pool get other samples. slow/every_group.stet does the same with all 7,300, and isn't run with the other tests.
 
-test/make_pool.stet makes ordinary pools over a million dated items of 20 types. It fails unless a pool for one type is quicker to make than one for every type. They took about 6 ms and 13 ms.
+test/heavy_member.stet and test/many_types.stet run the table's other two jobs, and test/any_shape.stet draws jobs with anything from no links or types to nearly all of them. They fail if one pool gives other samples than a pool for each day and set of types, if it's slower, or if it takes over 1 GB.
+
+test/make_pool.stet makes ordinary pools over a million dated items of 20 types. It fails if a pool for any of seven numbers of types takes a quarter longer than a plain pass over the items, or unless pools for one type and for two are quicker to make than one for every type. Those three took about 11, 13 and 20 ms.
+
+slow/installed.sh runs the tests in tests/ from a project that has added the package, where less compiles than in this folder. It isn't run with the other tests.
 
 ## What's checked at run time
 - That a request's count isn't negative.
