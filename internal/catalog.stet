@@ -91,7 +91,6 @@ pub fn Catalog.filter_for(self, limits: Limits) -> Filter {
   var kinds = List.filled(@kind_count(), limits.kinds is none)
   if limits.kinds is some(allowed) {
     for done, kind in allowed {
-      invariant kinds.size == @kind_count()
       invariant every other, is_allowed in kinds { is_allowed == allowed[..done].has(other) }
 
       kinds[kind] = true

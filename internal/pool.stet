@@ -153,6 +153,8 @@ pub fn Pool.draw<E>(self, requests: [Request], bits: fn() -> u64 fails E) -> Lis
   for done, request in requests {
     invariant samples.size == done and @are_right(samples, requests)
     invariant @were_won_by(samples, requests, tickets_taken()) and every_word_was_tried()
+
+    // Whatever the earlier requests left for the later ones is right for this pool.
     invariant @are_remainders(remainders) and @can_use(selector)
 
     spec earlier = tickets_taken()

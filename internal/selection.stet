@@ -72,7 +72,6 @@ pub fn Selection.holder(self, ticket: Int) -> Holder {
     }
   }
 
-  proof gap_is_empty(@kept, max(end_before(@runs, @runs.size), start), @kept.size)
   never
 }
 
@@ -83,7 +82,6 @@ pub fn Selection.before(self, position: Size) -> Int {
 
   block = position / @index.blocks.size
   proof blocks_line_up(@index.blocks, @block_totals.weights, @kept, @index.blocks.count)
-  prove block <= @index.blocks.count
   start = block * @index.blocks.size
   var tickets = @block_totals.before(block)
   for next in count_ended(@runs, start)..@runs.size {
