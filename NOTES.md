@@ -6,20 +6,16 @@ None.
 ## Rules that must always hold
 1. I never get a pair that I listed as known or held out.
 2. I never get an item that's unavailable on my request's day, or whose type either the pool or the request forbids.
-3. Eligible items keep their exact relative weights, and the chance that I'm told is the real one.
+3. Eligible items keep their exact relative weights. The chance that I'm told is the drawn item's real share of what the request's kept items and earlier draws have left.
 4. A draw is never retried because of an exclusion, even for a member who is linked to almost everything.
-5. If a member has too few candidates, I get them all and I'm told how many are missing. Nothing is repeated or made up to fill the gap.
+5. A sample never repeats an item, whether it was kept or drawn. If a member has too few candidates, I get them all and I'm told how many are missing, and nothing is made up to fill the gap.
 6. A date that didn't parse, or a set of types that wasn't found, never lets an item be drawn unless I said that it should.
-7. Each request gets exactly the items, chances and shortfall, and uses exactly the words, that it would from an ordinary pool made for its day and for the types that both it and its pool allow.
-8. No kept item is drawn again for its request, and each drawn item's chance is its exact share of what's left.
-9. A request that keeps nothing gets the same sample from the same words as it did before requests could keep items, and as fast.
-10. A request gets the same sample from the same words whatever else is in its batch, and making the package faster changes no sample or failure.
-11. My earlier jobs stay as fast, and the 36,500 shuffled requests with one type each stay within 1 GB.
-12. A sample that I save as JSON reads back exactly as it was.
+7. Whatever else is in its batch, a request gets exactly the items, chances and shortfall, and uses exactly the words, that it would alone in a pool from `Pool.new` for its day and for the types that both it and its pool allow.
+8. Over a million items, one pool answers a year of 100 requests a day within 1 GB, even if the 36,500 requests are shuffled.
+9. A sample that I save as JSON reads back exactly as it was.
 
 ## Other rules
-- A request never repeats an item. Requests are independent, even for one member.
-- A chance is that of one draw, given the request's kept items and earlier draws.
+- Requests are independent, even for one member.
 - In any pool, a request may list item ids to keep. Its sample begins with them, in the list's order. Each has the chance 1/1 and uses no word, whatever its weight, even 0. The list affects no other request.
 - Kept items count toward the request's count, and any beyond that are left off. An id that's listed twice counts once, at its first place.
 - An item to keep that's now ruled out is passed over. The batch doesn't fail, and the sample doesn't list it.
@@ -30,7 +26,7 @@ None.
 - A pool may be made with no day, even over dated items, by saying that every request will bring one. A request that doesn't then fails the batch before any word is read, even if it asks for no pairs or no item has dates. The failure gives the position of the first such request, counted from 0.
 - A pool from `Pool.new` needn't be fast for many small batches of requests with their own days or types. Making one doesn't pay for such requests, whatever its number of types.
 - A heavily linked member may cost time for its links once in each batch, for each different day and set of types that it asks for. So batches of one request needn't be fast for it.
-- For a year of 100 requests a day, one pool takes no longer than a pool for each day, and stays within 1 GB. That holds for a heavily linked member and for requests that name many types, so long as each day's requests are in one batch.
+- For a year of 100 requests a day, one pool takes no longer than a pool for each day. That and the bound of 1 GB hold for a heavily linked member and for requests that name many types, so long as each day's requests are in one batch.
 - `Request` may gain fields, so a pattern on it needs a `..`, and it can't be the key of a Map or a Set.
 - Pairs have no dates, so a known or held-out pair is excluded on every day.
 - A relation is directed. If (1, 2) is known, (2, 1) and (2, 2) can still be drawn unless they're listed too.
