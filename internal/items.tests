@@ -1,4 +1,4 @@
-fn day(text: Str) -> Date { Date.parse(text) else panic("not a date") }
+import /tests/helpers { day }
 
 fn is_offered(item: Item, on: Str) -> Bool {
   Rules { weighting: :uniform, day: day(on) }.tickets_for(item) > 0

@@ -1,4 +1,4 @@
-import time { Date }
+import /tests/helpers { day }
 
 fn items_with(ids: [Int]) -> List<Item> { ids.map(id => Item { id }) }
 
@@ -29,8 +29,6 @@ test "weights can't be negative, and their sum has to fit" {
   expect Relation.new([heavy, Item { id: 2, weight: 0 }], []) succeeds
   expect Relation.new([heavy, Item { id: 2, weight: 1 }], []) fails :weights_too_large
 }
-
-fn day(text: Str) -> Date { Date.parse(text) else panic("not a date") }
 
 test "an item may last a single day, but no less" {
   item = Item { id: 4, first_day: :on(day("2027-01-07")), last_day: :on(day("2027-01-07")) }

@@ -2,7 +2,7 @@
 
 import absent { Count, Item, Pair, Pool, Relation, Request, Rules, Sample, StuckBits, Weighting }
 import random
-import time { Date }
+import ./helpers { OutOfBits, day, draw_with, outcomes, summary }
 
 const member = 7
 
@@ -14,39 +14,35 @@ fn shop(weighting: Weighting) -> Pool {
   Pool.new(relation, Rules { weighting })
 }
 
-data OutOfBits {}
-
-// A small word is its own ticket.
 fn sample_with(pool: Pool, count: Size, words: [u64]) -> Sample {
-  var unused = words.reversed()
-  samples = pool.draw([Request { member, count }], () => unused.pop() else fail OutOfBits {})
-  expect unused.is_empty()
-  samples[0]
+  draw_with(pool, [Request { member, count }], words)[0]
 }
 
-fn summary(sample: Sample) -> Text {
-  sample.draws.map(draw => "{draw.pair.item} at {draw.chance}").join(", ")
+// Returns the draw that each of the first tickets wins.
+fn winners(weighting: Weighting, ticket_count: Size) -> List<Text> {
+  words = List.filled_by(ticket_count, ticket => u64(ticket))
+  outcomes(shop(weighting), words.map(_ => Request { member, count: 1 }), words)
 }
 
 test "by popularity, each candidate wins with as many tickets as its weight" {
-  winners = List.filled_by(6, ticket => summary(sample_with(shop(:popularity), 1, [u64(ticket)])))
-  expect winners == ["10 at 1/6", "12 at 2/6", "12 at 2/6", "15 at 3/6", "15 at 3/6", "15 at 3/6"]
+  draws = ["10 at 1/6", "12 at 2/6", "12 at 2/6", "15 at 3/6", "15 at 3/6", "15 at 3/6"]
+  expect winners(:popularity, 6) == draws.map(draw => "{draw}, short by 0")
 }
 
 test "uniformly, each candidate wins with one ticket" {
-  winners = List.filled_by(4, ticket => summary(sample_with(shop(:uniform), 1, [u64(ticket)])))
-  expect winners == ["10 at 1/4", "12 at 1/4", "14 at 1/4", "15 at 1/4"]
+  draws = ["10 at 1/4", "12 at 1/4", "14 at 1/4", "15 at 1/4"]
+  expect winners(:uniform, 4) == draws.map(draw => "{draw}, short by 0")
 }
 
 test "a later draw's chance leaves out the earlier draws" {
   sample = sample_with(shop(:popularity), 3, [2, 1, 0])
-  expect summary(sample) == "12 at 2/6, 15 at 3/4, 10 at 1/1" and sample.shortfall == 0
+  expect summary(sample) == "12 at 2/6, 15 at 3/4, 10 at 1/1, short by 0"
   expect sample.draws[1].chance.to_float() == 0.75
 }
 
 test "too few candidates give a shortfall, and no padding" {
   sample = sample_with(shop(:popularity), 5, [0, 0, 0])
-  expect summary(sample) == "10 at 1/6, 12 at 2/5, 15 at 3/3" and sample.shortfall == 2
+  expect summary(sample) == "10 at 1/6, 12 at 2/5, 15 at 3/3, short by 2"
 }
 
 test "no bits are used when there's nothing to draw" {
@@ -81,8 +77,6 @@ test "the source's own failure reaches the caller, whichever word it fails at" {
     }
 }
 
-fn day(text: Str) -> Date { Date.parse(text) else panic("not a date") }
-
 test "an unavailable item or one of another type is never drawn" {
   items: List<Item> = [
     Item { id: 1, kind: "film", first_day: :on(day("2027-01-08")) },
@@ -91,16 +85,16 @@ test "an unavailable item or one of another type is never drawn" {
     Item { id: 4, kind: "film", last_day: :on(day("2027-01-06")) },
   ]
 
-  rules = Rules { weighting: :uniform, kinds: :only(Set.of(["film"])), day: Date.of(2027, 1, 7) }
+  rules = Rules { weighting: :uniform, kinds: :only(Set.of(["film"])), day: day("2027-01-07") }
   sample = sample_with(Pool.new(Relation.new(items, []), rules), 4, [0])
-  expect summary(sample) == "3 at 1/1" and sample.shortfall == 3
+  expect summary(sample) == "3 at 1/1, short by 3"
 }
 
 test "a light item is found in one try when a known one has nearly all the weight" {
   items: List<Item> = [Item { id: 1, weight: Int.max_value() - 1 }, Item { id: 2, weight: 1 }]
   relation = Relation.new(items, [Pair { member, item: 1 }])
   pool = Pool.new(relation, Rules { weighting: :popularity })
-  expect summary(sample_with(pool, 1, [each(0, 12_345, u64.max_value())])) == "2 at 1/1"
+  expect summary(sample_with(pool, 1, [each(0, 12_345, u64.max_value())])) == "2 at 1/1, short by 0"
 }
 
 // Draws two of three heavy items, twice over, with some unusable words before the third draw.
@@ -111,18 +105,15 @@ fn heavy_batch(unusable_count: Size) -> List<Text> {
   var words: List<u64> = [3_000_000_000_000_000_000, 2_999_999_999_999_999_999]
   words.grow_by(unusable_count, 18_000_000_000_000_000_006)
   words.extend([18_000_000_000_000_000_005, u64.max_value(), 3_000_000_000_000_000_000])
-  words.reverse()
-
-  requests = List.filled(2, Request { member, count: 2 })
-  samples = pool.draw(requests, () => words.pop() else fail OutOfBits {})
-  expect words.is_empty()
-  samples.map(summary)
+  outcomes(pool, List.filled(2, Request { member, count: 2 }), words)
 }
 
 test "words are passed over in the middle of a batch, and each draw counts its own" {
   expect heavy_batch(each(0, 1, 127)) == [
-    "1 at 3000000000000000001/9000000000000000003, 0 at 3000000000000000000/6000000000000000002",
-    "2 at 3000000000000000002/9000000000000000003, 1 at 3000000000000000001/6000000000000000001",
+    "1 at 3000000000000000001/9000000000000000003, "
+      + "0 at 3000000000000000000/6000000000000000002, short by 0",
+    "2 at 3000000000000000002/9000000000000000003, "
+      + "1 at 3000000000000000001/6000000000000000001, short by 0",
   ]
 }
 

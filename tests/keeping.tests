@@ -1,9 +1,7 @@
 // Requests that keep the items from an earlier sample.
 
 import absent { Count, Item, Pair, Pool, Relation, Request, Rules, UndatedRequest, UnknownKeptItem }
-import time { Date }
-
-fn day(text: Str) -> Date { Date.parse(text) else panic("not a date") }
+import ./helpers { day, outcomes }
 
 // Member 7 knows item 3, member 8 has item 1 held out, and member 9 has no pairs.
 fn catalog() -> Relation {
@@ -29,17 +27,6 @@ fn keeping(member: Int, count: Count, keep: [Int]) -> Request { Request { member
 fn on(text: Str, request: Request) -> Request { Request { ..request, day: :on(day(text)) } }
 
 fn films(request: Request) -> Request { Request { ..request, kinds: :only(Set.of(["film"])) } }
-
-// The batch has to use exactly these words.
-fn outcomes(pool: Pool, requests: [Request], words: [u64]) -> List<Text> {
-  var unused = words.reversed()
-  samples = pool.draw(requests, () => unused.pop() else panic("a word too many"))
-  expect unused.is_empty()
-  samples.map(sample => {
-    draws = sample.draws.map(draw => "{draw.pair.item} at {draw.chance}, ").join("")
-    "{draws}short by {sample.shortfall}"
-  })
-}
 
 test "the kept items come first, and the rest are drawn from what they leave" {
   expect outcomes(usual(), [keeping(9, 3, [2])], [50, 49])

@@ -6,6 +6,7 @@ import absent {
 }
 import random
 import time { Date }
+import ./helpers { draw_with }
 
 fn is_allowed(item: Item, rules: Rules) -> Bool {
   match rules.kinds {
@@ -127,10 +128,7 @@ fn expect_same_samples(
   })
 
   // The package needs exactly the words that the model did, so it didn't retry a draw.
-  var unused = source.words.reversed()
-  samples = pool.draw(requests, () => unused.pop() else panic("a word too many"))
-  expect samples == expected
-  expect unused.is_empty()
+  expect draw_with(pool, requests, source.words) == expected
 }
 
 fn expect_same_as_model(

@@ -1,9 +1,7 @@
 // Requests that give their own day and types.
 
 import absent { Count, DayNeeded, Item, Pair, Pool, Relation, Request, Rules, UndatedRequest }
-import time { Date }
-
-fn day(text: Str) -> Date { Date.parse(text) else panic("not a date") }
+import ./helpers { day, outcomes, zeros }
 
 // Member 7 knows item 3, member 8 has item 4 held out, and member 9 has no pairs.
 fn catalog() -> Relation {
@@ -34,16 +32,9 @@ fn only(kinds: [Text], request: Request) -> Request {
   Request { ..request, kinds: :only(Set.of(kinds)) }
 }
 
-fn outcomes(pool: Pool, requests: [Request], bits: fn() -> u64) -> List<Text> {
-  pool.draw(requests, bits).map(sample => {
-    draws = sample.draws.map(draw => "{draw.pair.item} at {draw.chance}, ").join("")
-    "{draws}short by {sample.shortfall}"
-  })
-}
-
 test "a request's day takes the place of the pool's, for that request alone" {
   requests = [dated(9, 3, "2027-02-16"), Request { member: 9, count: 3 }]
-  expect outcomes(Pool.new(catalog(), rules_on("2027-01-31")), requests, () => 0)
+  expect outcomes(Pool.new(catalog(), rules_on("2027-01-31")), requests, zeros(5))
     == ["2 at 30/45, 3 at 15/15, short by 1", "1 at 50/70, 3 at 15/20, 4 at 5/5, short by 0"]
 }
 
@@ -58,7 +49,7 @@ test "a request's types only narrow the pool's" {
     only(["opera"], one),
   ]
 
-  expect outcomes(Pool.new(catalog(), rules), requests, () => 0) == [
+  expect outcomes(Pool.new(catalog(), rules), requests, zeros(3)) == [
     "3 at 15/20, 4 at 5/5, short by 1",
     "short by 1",
     "short by 1",
@@ -70,19 +61,11 @@ test "a request's types only narrow the pool's" {
 test "a request can say outright that it uses the pool's day and types" {
   rules = Rules { ..rules_on("2027-02-01"), kinds: :only(Set.of(["film"])) }
   request = Request { member: 9, count: 3, day: :from_pool, kinds: :from_pool }
-  expect outcomes(Pool.new(catalog(), rules), [request], () => 0)
+  expect outcomes(Pool.new(catalog(), rules), [request], zeros(2))
     == ["3 at 15/20, 4 at 5/5, short by 1"]
 }
 
 fn by_day() -> Pool { Pool.with_day_per_request(catalog(), :popularity) }
-
-// The batch has to use exactly these words.
-fn outcomes_with(pool: Pool, requests: [Request], words: [u64]) -> List<Text> {
-  var unused = words.reversed()
-  answers = outcomes(pool, requests, () => unused.pop() else panic("a word too many"))
-  expect unused.is_empty()
-  answers
-}
 
 test "days come in any order and may repeat, and the words are used in the requests' order" {
   requests = [
@@ -92,7 +75,7 @@ test "days come in any order and may repeat, and the words are used in the reque
     dated(9, 1, "2027-01-31"),
   ]
 
-  expect outcomes_with(by_day(), requests, [47, 30, 50, 7, 29, 69]) == [
+  expect outcomes(by_day(), requests, [47, 30, 50, 7, 29, 69]) == [
     "4 at 5/50, 3 at 15/45, short by 0",
     "3 at 15/65, 1 at 50/50, short by 0",
     "2 at 30/50, short by 0",
@@ -108,7 +91,7 @@ test "known and held-out pairs are excluded on every day" {
     only(["film"], dated(7, 2, "2027-02-16")),
   ]
 
-  expect outcomes(by_day(), requests, () => 0) == [
+  expect outcomes(by_day(), requests, zeros(4)) == [
     "1 at 50/50, short by 1",
     "2 at 30/35, 4 at 5/5, short by 0",
     "3 at 15/15, short by 1",
@@ -119,7 +102,7 @@ test "known and held-out pairs are excluded on every day" {
 test "the weighting still belongs to the pool" {
   pool = Pool.with_day_per_request(catalog(), :uniform)
   requests = [only(["series", "book"], dated(9, 3, "2027-02-01"))]
-  expect outcomes_with(pool, requests, [1, 0]) == ["5 at 1/2, 2 at 1/1, short by 1"]
+  expect outcomes(pool, requests, [1, 0]) == ["5 at 1/2, 2 at 1/1, short by 1"]
 }
 
 test "the first request with no day fails the batch, before any word is read" {
@@ -130,8 +113,8 @@ test "the first request with no day fails the batch, before any word is read" {
   ]
   undated_items = Pool.with_day_per_request(Relation.new([Item { id: 1 }], []), :popularity)
   pool = each(by_day(), undated_items)
-  expect outcomes_with(pool, requests, []) fails UndatedRequest { position: 1 }
-  expect outcomes_with(pool, [], []).is_empty()
+  expect outcomes(pool, requests, []) fails UndatedRequest { position: 1 }
+  expect outcomes(pool, [], []).is_empty()
 }
 
 test "merely leaving the pool's day out is still refused" {
@@ -148,7 +131,7 @@ test "the calendar's first and last days are like any others" {
 
   pool = Pool.with_day_per_request(Relation.new(items, []), :uniform)
   requests = ["0000-01-01", "0000-01-02", "9999-12-30", "9999-12-31"].map(text => dated(9, 2, text))
-  expect outcomes(pool, requests, () => 0) == [
+  expect outcomes(pool, requests, zeros(6)) == [
     "1 at 1/2, 3 at 1/1, short by 0",
     "3 at 1/1, short by 1",
     "3 at 1/1, short by 1",
