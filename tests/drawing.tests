@@ -2,7 +2,7 @@
 
 import absent { Count, Item, Pair, Pool, Relation, Request, Rules, Sample, StuckBits, Weighting }
 import random
-import ./helpers { OutOfBits, day, draw_with, outcomes, summary }
+import ./helpers { OutOfBits, day, draw_with, five_items, outcomes, summary, zeros }
 
 const member = 7
 
@@ -141,4 +141,11 @@ test "any Int can be an id" {
   for index, sample in Pool.new(relation, Rules { weighting: :uniform }).draw(requests, () => 0) {
     expect sample.draws.map(draw => draw.pair.item) == ids.filter(id => id != ids[index])
   }
+}
+
+test "a member can be paired with the item that has its own id" {
+  relation = Relation.new(five_items(), [Pair { member: 7, item: 3 }])
+  pool = Pool.new(relation, Rules { weighting: :popularity, day: day("2027-01-15") })
+  expect outcomes(pool, [Request { member: 3, count: 4 }], zeros(4))
+    == ["1 at 50/100, 2 at 30/50, 3 at 15/20, 4 at 5/5, short by 0"]
 }

@@ -1,9 +1,19 @@
 // What the tests have in common.
 
-import absent { Pool, Request, Sample }
+import absent { Item, Pool, Request, Sample }
 import time { Date }
 
 pub fn day(text: Str) -> Date { Date.parse(text) else panic("not a date") }
+
+pub fn five_items() -> List<Item> {
+  [
+    Item { id: 1, kind: "film", weight: 50 },
+    Item { id: 2, kind: "series", weight: 30 },
+    Item { id: 3, kind: "film", weight: 15 },
+    Item { id: 4, kind: "film", weight: 5, first_day: :on(day("2027-01-15")) },
+    Item { id: 5, kind: "book", weight: 0 },
+  ]
+}
 
 // A small word is its own ticket, so each of these words picks the first candidate that's left.
 pub fn zeros(count: Size) -> List<u64> { List.filled(count, u64(0)) }

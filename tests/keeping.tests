@@ -1,19 +1,11 @@
 // Requests that keep the items from an earlier sample.
 
-import absent { Count, Item, Pair, Pool, Relation, Request, Rules, UndatedRequest, UnknownKeptItem }
-import ./helpers { day, outcomes }
+import absent { Count, Pair, Pool, Relation, Request, Rules, UndatedRequest, UnknownKeptItem }
+import ./helpers { day, five_items, outcomes }
 
 // Member 7 knows item 3, member 8 has item 1 held out, and member 9 has no pairs.
 fn catalog() -> Relation {
-  items: List<Item> = [
-    Item { id: 1, kind: "film", weight: 50 },
-    Item { id: 2, kind: "series", weight: 30 },
-    Item { id: 3, kind: "film", weight: 15 },
-    Item { id: 4, kind: "film", weight: 5, first_day: :on(day("2027-01-15")) },
-    Item { id: 5, kind: "book", weight: 0 },
-  ]
-
-  Relation.new(items, [Pair { member: 7, item: 3 }], [Pair { member: 8, item: 1 }])
+  Relation.new(five_items(), [Pair { member: 7, item: 3 }], [Pair { member: 8, item: 1 }])
 }
 
 fn usual_rules() -> Rules { Rules { weighting: :popularity, day: day("2027-02-01") } }
@@ -95,4 +87,31 @@ test "an item isn't kept if the pool or the request forbids its type" {
   request = keeping(9, 1, [2, 5, 3])
   expect outcomes(Pool.new(catalog(), rules), [request, films(request)], [])
     == ["5 at 1/1, short by 0", "3 at 1/1, short by 0"]
+}
+
+test "a pair that's both known and held out isn't kept" {
+  pair = Pair { member: 7, item: 3 }
+  relation = Relation.new(five_items(), [pair], [pair])
+  pool = Pool.new(relation, Rules { weighting: :popularity, day: day("2027-01-15") })
+  expect outcomes(pool, [keeping(7, 1, [3])], [0]) == ["1 at 50/85, short by 0"]
+}
+
+test "a request that names its pool's day still has its own types, whose case matters" {
+  pool = Pool.new(catalog(), Rules { weighting: :popularity, day: day("2027-01-15") })
+  dated = on("2027-01-15", keeping(7, 2, []))
+  expect outcomes(pool, [films(dated)], [0, 0]) == ["1 at 50/55, 4 at 5/5, short by 0"]
+
+  misspelled = Request { ..dated, kinds: :only(Set.of(["Film"])), keep: [1] }
+  expect outcomes(pool, [misspelled], []) == ["short by 2"]
+}
+
+test "a request's day and types don't let it keep an item that a pool with no day forbids" {
+  rules = Rules { weighting: :popularity, kinds: :only(Set.of(["series", "book"])) }
+  request = Request {
+    ..on("2027-01-15", keeping(7, 3, [4, 5])),
+    kinds: :only(Set.of(["film", "series", "book"])),
+  }
+
+  expect outcomes(Pool.new(catalog(), rules), [request], [0])
+    == ["5 at 1/1, 2 at 30/30, short by 1"]
 }

@@ -50,6 +50,18 @@ test "reading a negative shortfall is an ordinary failure" {
   }
 }
 
+test "reading a sample that's incomplete or has a bad number is an ordinary failure" {
+  text = each(
+    `{"member":7,"draws":[]}`,
+    `{"member":7,"shortfall":1}`,
+    `{"member":7,"draws":[],"shortfall":1.5}`,
+    `{"member":9223372036854775808,"draws":[],"shortfall":1}`,
+    `{"member":7,"draws":[`,
+  )
+
+  expect json.decode<Sample>(text) fails json.Error { .. }
+}
+
 test "a sample prints whole, and its chances and draws print by themselves" {
   first = `Draw { pair: Pair { member: 7, item: 2 }, chance: 1/1 }`
   second = `Draw { pair: Pair { member: 7, item: 1 }, chance: 50/55 }`
