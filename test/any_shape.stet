@@ -32,10 +32,8 @@ fn random_kinds(edit rng: random.Rng) -> Kinds {
   :only(Set.of(List.filled_by(1000, n => "t{n}").filter(_ => rng.chance(share))))
 }
 
-// The member's requests are mixed with those of members who have no links.
-fn random_group(member: Int, edit rng: random.Rng) -> Group {
-  members = List.filled_by(50, n => if n % 2 == 0 { member } else { -n })
-  Group { day: nth_day(rng.below(365)), kinds: random_kinds(edit rng), members }
+fn random_group(edit rng: random.Rng) -> Group {
+  Group { day: nth_day(rng.below(365)), kinds: random_kinds(edit rng) }
 }
 
 fn main() {
@@ -46,8 +44,11 @@ fn main() {
 
   for member, density in densities {
     var by_groups = Stopwatch {}, in_by_day = copy making, in_ordinary = Stopwatch {}
-    groups = List.filled_by(100, _ => random_group(member, edit rng))
-    var cases = groups.flat_map(group => group.cases(relation, edit rng, edit by_groups))
+    groups = List.filled_by(100, _ => random_group(edit rng))
+
+    // The member's requests are mixed with those of members who have no links.
+    members = List.filled_by(50, n => if n % 2 == 0 { member } else { -n })
+    var cases = groups.flat_map(group => group.cases(members, relation, edit rng, edit by_groups))
     rng.shuffle(edit cases)
 
     check_batch(by_day, cases, edit in_by_day)

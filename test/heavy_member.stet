@@ -11,8 +11,9 @@ const member = 7
 // The member makes 100 requests for each day of a year.
 fn check_year(relation: Relation) {
   var rng = random.new(1), by_days = Stopwatch {}, making = Stopwatch {}
-  groups = List.filled_by(365, n => Group { day: nth_day(n), members: List.filled(100, member) })
-  var cases = groups.flat_map(group => group.cases(relation, edit rng, edit by_days))
+  groups = List.filled_by(365, n => Group { day: nth_day(n) })
+  members = List.filled(100, member)
+  var cases = groups.flat_map(group => group.cases(members, relation, edit rng, edit by_days))
   pool = making.time(() => Pool.with_day_per_request(relation, :popularity))
 
   var in_order = copy making, daily = copy making, shuffled = copy making

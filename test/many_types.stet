@@ -13,8 +13,8 @@ fn check_year(relation: Relation, kind_count: Size) {
   pool = one_pool.time(() => Pool.with_day_per_request(relation, :popularity))
   for day in 0..365 {
     members = List.filled_by(100, n => day * 100 + n)
-    group = Group { day: nth_day(day), kinds: :only(copy kinds), members }
-    check_batch(pool, group.cases(relation, edit rng, edit by_days), edit one_pool)
+    group = Group { day: nth_day(day), kinds: :only(copy kinds) }
+    check_batch(pool, group.cases(members, relation, edit rng, edit by_days), edit one_pool)
   }
 
   check_no_slower("{kind_count} types", one_pool, by_days)
