@@ -1,22 +1,16 @@
-// Makes ordinary pools over a million dated items, and prints how long one takes. A pool for one or
-// two types needn't look at the other types' dates, so it has to be quicker than a pool for every
-// type.
-// And for any number of types, making a pool has to keep up with a plain pass over the items.
+// Times `Pool.new` over a million dated items. For any number of types, it has to keep up with a
+// plain pass over the items. For one type or two, it has to be quicker than for every type, since
+// it needn't look at the other types' dates.
 
 import absent { Item, Kinds, Pool, Relation, Request, Rules }
 import random
 import time { Date }
+import ./support/jobs { Stopwatch, item_count, kind_count, kind_of, nth_day }
 
-const item_count = 1_000_000
-const kind_count = 20
 const pool_count = 120
 
 // A pool takes about as long as the plain pass, and this leaves room for a noisy machine.
 const max_percent_of_plain = 125
-
-fn nth_day(n: Int) -> Date { Date.of(2027, 1, 1)?.plus_days(n) else panic("not a date") }
-
-fn kind_of(number: Int) -> Text { "type {number % kind_count}" }
 
 // The types are interleaved. An item arrives within three years, and stays for up to 700 days.
 fn make_items() -> List<Item> {
@@ -34,18 +28,17 @@ fn make_items() -> List<Item> {
 }
 
 fn time_to_make(relation: Relation, kinds: Kinds, day: Date) -> Int {
-  start = Clock.monotonic()
-  pool = Pool.new(relation, Rules { weighting: :popularity, kinds, day })
-  took = Clock.monotonic() - start
+  var watch = Stopwatch {}
+  pool = watch.time(() => Pool.new(relation, Rules { weighting: :popularity, kinds, day }))
 
   // A pool that nothing used might not be made at all.
   if pool.draw([Request { member: 0, count: 1 }], () => 0)[0].shortfall > 0 { panic("no items") }
-  took.micros()
+  watch.micros
 }
 
-// This is the work that Pool.new did before requests had their own days and types.
-fn time_plain_pass(items: [Item], kinds: Kinds, day: Date) -> Int {
-  start = Clock.monotonic()
+// The simplest way to do a pool's work: it lists each item's weight, and then their running sums.
+// It shares no code with the package, so a slip there can't slow both.
+fn plain_pass(items: [Item], kinds: Kinds, day: Date) -> (List<Int>, List<Int>) {
   weights = items.map(item => {
     if kinds is :only(allowed) and not allowed.has(item.kind) { return 0 }
     if item.first_day is :on(first) and day < first { return 0 }
@@ -59,9 +52,15 @@ fn time_plain_pass(items: [Item], kinds: Kinds, day: Date) -> Int {
     sums.push(sum)
   }
 
-  took = Clock.monotonic() - start
+  (weights, sums)
+}
+
+// Both lists outlive the timing, as a pool does, so freeing them isn't counted.
+fn time_plain_pass(items: [Item], kinds: Kinds, day: Date) -> Int {
+  var watch = Stopwatch {}
+  (_, sums) = watch.time(() => plain_pass(items, kinds, day))
   if sums.last() == 0 { panic("no items") }
-  took.micros()
+  watch.micros
 }
 
 // The two take turns, so that other work on the machine slows both alike.

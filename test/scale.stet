@@ -4,8 +4,7 @@
 import absent { Item, Pair, Pool, Relation, Request, Rules, Sample }
 import parallel
 import random
-
-const item_count = 1_000_000
+import ./support/jobs { Stopwatch, item_count }
 
 // This member is linked to every item but the multiples of 100,000.
 const hub = -1
@@ -47,13 +46,6 @@ fn known_pairs() -> List<Pair> {
   pairs
 }
 
-fn timed<T, E>(title: Str, work: fn() -> T fails E) -> T fails E {
-  start = Clock.monotonic()
-  answer = work()
-  Console.print("{title}: {(Clock.monotonic() - start).ms()} ms")
-  answer
-}
-
 // Each sample should have `size` different absent pairs, and report the rest as its shortfall.
 fn check(samples: [Sample], requests: [Request], size: Int) {
   require samples.size == requests.size
@@ -75,19 +67,17 @@ fn try_batch(
   requests: [Request],
   size: Int,
   bits: fn() -> u64,
-) -> Duration {
-  start = Clock.monotonic()
-  samples = timed(title, () => pool.draw(requests, bits))
-  took = Clock.monotonic() - start
-  check(samples, requests, size)
-  took
+) -> Stopwatch {
+  var watch = Stopwatch {}
+  check(watch.time(() => pool.draw(requests, bits)), requests, size)
+  Console.print("{title}: {watch}")
+  watch
 }
 
 // Draws samples, and then asks for them again with all their items kept and one more drawn.
 fn check_keeping(title: Str, pool: Pool, requests: [Request], bits: fn() -> u64) {
-  start = Clock.monotonic()
-  samples = timed("draw {title}", () => pool.draw(requests, bits))
-  drawing = Clock.monotonic() - start
+  var drawing = Stopwatch {}, keeping = Stopwatch {}
+  samples = drawing.time(() => pool.draw(requests, bits))
 
   again = samples.map(sample => Request {
     member: sample.member,
@@ -95,9 +85,8 @@ fn check_keeping(title: Str, pool: Pool, requests: [Request], bits: fn() -> u64)
     keep: sample.draws.map(draw => draw.pair.item),
   })
 
-  restart = Clock.monotonic()
-  larger = timed("keep them", () => pool.draw(again, bits))
-  keeping = Clock.monotonic() - restart
+  larger = keeping.time(() => pool.draw(again, bits))
+  Console.print("{title}: {drawing} to draw, and {keeping} to keep")
 
   check(larger, again, again[0].count)
   for index, request in again {
@@ -106,7 +95,9 @@ fn check_keeping(title: Str, pool: Pool, requests: [Request], bits: fn() -> u64)
     }
   }
 
-  if keeping > drawing * max_keeping_slowdown { panic("keeping took far longer than drawing") }
+  if keeping.micros > drawing.micros * max_keeping_slowdown {
+    panic("keeping took far longer than drawing")
+  }
 }
 
 fn seeded_batch(pool: Pool, requests: [Request], seed: Int) -> List<Sample> {
@@ -127,8 +118,10 @@ fn main() {
   var rng = random.new(1), known = known_pairs()
   rng.shuffle(edit known)
   items = List.filled_by(item_count, id => Item { id, weight: 1 + item_count / (id + 1) })
-  relation = timed("index {known.size} pairs", () => Relation.new(items, known))
-  pool = timed("make a pool", () => Pool.new(relation, Rules { weighting: :popularity }))
+  var indexing = Stopwatch {}, making = Stopwatch {}
+  relation = indexing.time(() => Relation.new(items, known))
+  pool = making.time(() => Pool.new(relation, Rules { weighting: :popularity }))
+  Console.print("{indexing} to index {known.size} pairs, and {making} to make a pool")
 
   everyone = List.filled_by(member_count, member => Request { member, count: 10 })
   ordinary = try_batch("10 for each of 200,000 members", pool, everyone, 10, () => rng.next())
@@ -144,7 +137,7 @@ fn main() {
     try_batch("the same, with bits that are all 0", pool, everything, 999_980, () => 0),
   ]
 
-  if awkward.any(took => took > ordinary * max_slowdown) {
+  if awkward.any(took => took.micros > ordinary.micros * max_slowdown) {
     panic("a batch took far longer than the ordinary one")
   }
 
