@@ -16,6 +16,9 @@ pub data Limits { day: i32, kinds: List<Size>? }
 // type.
 pub data Filter { day: i32, kinds: List<Bool> }
 
+// This is a copy of `Request.tickets_for` that stays for speed. Each draw calls it for hundreds of
+// slots, so it compares plain numbers and doesn't branch. A new test of an item has to go here too,
+// and the proofs fail until it does.
 pub fn Filter.tickets_for(self, slot: Slot) -> Int {
   proved require slot.kind < @kinds.size
   claim result == @weight_of(slot)
@@ -51,7 +54,7 @@ pub fn Catalog.new(items: [Item], rules: Rules) -> Catalog {
       <= if rules.weighting is :uniform { done } else { items[..done].sum(each => each.weight) }
 
     slots.push(Slot {
-      weight: rules.tickets_while_available(item),
+      weight: if rules.kinds.include(item.kind) { rules.weighting.tickets_for(item) } else { 0 },
       kind: kind_numbers.get_or_insert(item.kind, kind_numbers.size),
       first: number_of(item.first_day, earliest),
       last: number_of(item.last_day, latest),

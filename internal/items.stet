@@ -1,4 +1,6 @@
-// Items, and the rules that say which of them can be drawn and how often.
+// Items, and the rules that say which of them can be drawn and how often. `Kinds.include` is the
+// test of an item's type, and `Item.is_available_on` is that of its dates. `Filter.tickets_for`
+// repeats them on plain numbers, for speed.
 
 import time { Date }
 
@@ -50,25 +52,15 @@ internal fn Rules.tickets_for(self, item: Item) -> Int fails DayNeeded {
 
   // The type comes first, since the processor can't predict a test of the dates, and a pool for a
   // few types spares most items that test.
-  if @kinds is :only(kinds) and not kinds.has(item.kind) { return 0 }
-
-  if item.first_day is :on(_) or item.last_day is :on(_) {
-    day = @day else fail DayNeeded { item: item.id }
-    if item.first_day is :on(first) and day < first { return 0 }
-    if item.last_day is :on(last) and last < day { return 0 }
-  }
-
-  match @weighting {
-    :uniform => 1
-    :popularity => item.weight
-  }
-}
-
-// The same, on any day when the item is available.
-internal fn Rules.tickets_while_available(self, item: Item) -> Int {
   if not @kinds.include(item.kind) { return 0 }
 
-  match @weighting {
+  if @day is none and item.has_dates() { fail DayNeeded { item: item.id } }
+  if item.is_available_on(@day) { @weighting.tickets_for(item) } else { 0 }
+}
+
+// Returns how many tickets the item gets if it's allowed.
+internal fn Weighting.tickets_for(self, item: Item) -> Int {
+  match self {
     :uniform => 1
     :popularity => item.weight
   }
@@ -80,11 +72,15 @@ internal fn Kinds.include(self, kind: Str) -> Bool {
 
 // With no day, only an item that has no dates is sure to be available.
 internal fn Item.is_available_on(self, day: Date?) -> Bool {
-  date = day else return @first_day is :no_limit and @last_day is :no_limit
-  not (@first_day is :on(first) and date < first) and not (@last_day is :on(last) and last < date)
+  date = day else return not @has_dates()
+  if @first_day is :on(first) and date < first { return false }
+  if @last_day is :on(last) and last < date { return false }
+  true
 }
 
-// The claims are written in these terms.
+fn Item.has_dates(self) -> Bool { @first_day is :on(_) or @last_day is :on(_) }
+
+// The claims are written in these terms. They check the code above, so they don't call it.
 
 pub spec fn Rules.allow_type_of(self, item: Item) -> Bool {
   if @kinds is :only(kinds) { kinds.has(item.kind) } else { true }

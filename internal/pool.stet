@@ -304,7 +304,7 @@ fn Pool.kept_positions(self, request: Request) -> List<Size> {
     if kept.size < request.count
         and @relation.position_of(id) is some(position)
         and not @relation.is_paired(request.member, position)
-        and request.can_keep(@relation.item_list()[position], @rules) {
+        and request.allows(@relation.item_list()[position], @rules) {
       kept.add(position)
     }
   }

@@ -54,26 +54,29 @@ internal fn Request.day_under(self, rules: Rules) -> Date? {
   if @day is :on(day) { day } else { rules.day }
 }
 
+// Whether the item's type and dates let it be in this request's sample, whether it's kept or drawn.
+// It's inline because a call for each item would add a fifth to the work of weighing them all.
+internal inline fn Request.allows(self, item: Item, rules: Rules) -> Bool {
+  claim result == @admits(item, rules)
+
+  item.is_available_on(@day_under(rules))
+    and @kinds.include(item.kind)
+    and rules.kinds.include(item.kind)
+}
+
+fn RequestKinds.include(self, kind: Str) -> Bool {
+  if self is :only(kinds) { kinds.has(kind) } else { true }
+}
+
 // Returns how many tickets the item gets in a pool with these rules, which is 0 if it can't be
 // drawn.
 internal fn Request.tickets_for(self, item: Item, rules: Rules) -> Int {
   claim result == if @admits(item, rules) { rules.weight_of(item) } else { 0 }
 
-  if not item.is_available_on(@day_under(rules)) { return 0 }
-  if @kinds is :only(kinds) and not kinds.has(item.kind) { return 0 }
-  rules.tickets_while_available(item)
+  if @allows(item, rules) { rules.weighting.tickets_for(item) } else { 0 }
 }
 
-// An item can be kept if nothing but its weight could stop it from being drawn.
-internal fn Request.can_keep(self, item: Item, rules: Rules) -> Bool {
-  claim result == @admits(item, rules)
-
-  item.is_available_on(@day_under(rules))
-    and rules.kinds.include(item.kind)
-    and not (@kinds is :only(kinds) and not kinds.has(item.kind))
-}
-
-// The claims are written in these terms.
+// The claims are written in these terms. They check the code above, so they don't call it.
 
 pub spec fn Request.allows_type_of(self, item: Item) -> Bool {
   if @kinds is :only(kinds) { kinds.has(item.kind) } else { true }
