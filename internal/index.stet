@@ -48,7 +48,7 @@ pub fn Index.new(take catalog: Catalog) -> Index {
 }
 
 // Returns the weight that the filter gives to each block.
-pub fn Index.weigh(self, filter: Filter) -> List<Int> {
+pub fn Index.sum_whole_blocks(self, filter: Filter) -> List<Int> {
   proved require filter.kinds.size == @catalog.kind_count()
   claim @blocks.are_sums(result, filter.weights_of(@catalog.slots))
 

@@ -15,7 +15,7 @@ pub fn Memo.new() -> Memo<K> {
 // Call this for each request in order, before any has its turn.
 pub fn Memo.plan(edit self, key: K, turn: Int) { @last_turns[key] = turn }
 
-// Keeps the sums if a later request needs them.
+// Holds the sums if a later request needs them.
 pub fn Memo.offer(edit self, key: K, turn: Int, sums: [Int]) {
   if @last_turns.get(key) is some(last) and turn < last and not @sums.has(key) { @sums[key] = sums }
 }

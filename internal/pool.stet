@@ -261,7 +261,7 @@ fn Pool.selector_for(self, requests: [Request], batch_index: Frozen<Index>?) -> 
 fn Pool.selection_for(self, request: Request, turn: Int, edit selector: Selector) -> Selection {
   proved require @owns(selector)
   proved require request.day is :on(_) or not @needs_days()
-  claim result.kept == @weights_for(request) and @owns(selector)
+  claim result.remaining == @weights_for(request) and @owns(selector)
 
   limits = selector.index.catalog.limits_for(request, @rules)
   proof limits_agree(selector.index.catalog, limits, request, @items(), @rules)
@@ -282,7 +282,7 @@ fn Pool.totals_for(self, request: Request) -> Totals {
 
 fn Pool.remainder_for(self, request: Request, totals: Totals) -> Remainder {
   proved require totals.weights == request.weights_of(@items(), @rules)
-  claim result.all == totals.weights and result.kept == @weights_for(request)
+  claim result.all == totals.weights and result.remaining == @weights_for(request)
 
   Remainder.new(totals, @relation.runs_for(request.member))
 }
@@ -494,7 +494,7 @@ spec fn Pool.can_use(self, selector: Selector?) -> Bool {
 
 spec fn Pool.is_remainder_for(self, remainder: Remainder, member: Int) -> Bool {
   remainder.all == @rules.weights_of(@items())
-    and remainder.kept == @weights_for(Request { member, count: 0 })
+    and remainder.remaining == @weights_for(Request { member, count: 0 })
 }
 
 spec fn Pool.are_remainders(self, remainders: Map<Int, Remainder>) -> Bool {

@@ -15,8 +15,8 @@ test "every ticket has the holder that it would if all the items were weighed" {
   index = Index.new(Catalog.new(items, rules))
   runs = open_runs(excluded, size)
   filter = index.catalog.filter_for(index.catalog.limits_for(request, rules))
-  sums = weigh(runs, index, filter)
-  expect subtract_gaps(index.weigh(filter), runs, index, filter) == sums
+  sums = sum_runs(runs, index, filter)
+  expect subtract_gaps(index.sum_whole_blocks(filter), runs, index, filter) == sums
   selection = Selection.new(index, filter, runs, sums)
 
   totals = Totals.new(items.map(item => if item.kind == "type 0" and item.id % 5 >= links {

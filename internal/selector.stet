@@ -8,7 +8,7 @@ import ./memo { Memo }
 import ./relation { Relation }
 import ./request { Request }
 import ./runs { Run, are_runs, position_count }
-import ./selection { Selection, masked, subtract_gaps, weigh }
+import ./selection { Selection, masked, subtract_gaps, sum_runs }
 
 // Adding up this many types is a small part of a request's time, so it isn't worth any memory.
 const few_kinds = 4
@@ -40,7 +40,7 @@ pub fn Selector.new(index: Index, relation: Relation) -> Selector {
 // Call this for each request in order, before any is selected. It only affects time and memory.
 pub fn Selector.plan(edit self, turn: Int, request: Request, rules: Rules) {
   has_many_kinds = request.kinds is :only(names) and names.size > few_kinds
-  has_many_links = @is_slow_to_weigh(request.member)
+  has_many_links = @is_heavily_linked(request.member)
   if not has_many_kinds and not has_many_links { return }
 
   limits = @index.catalog.limits_for(request, rules)
@@ -52,12 +52,12 @@ pub fn Selector.plan(edit self, turn: Int, request: Request, rules: Rules) {
 
 pub fn Selector.select(edit self, turn: Int, member: Int, take limits: Limits) -> Selection {
   proved require limits.are_below(@index.catalog.kind_count())
-  claim result.kept == weights_for(member, old limits, @index, @relation)
+  claim result.remaining == weights_for(member, old limits, @index, @relation)
 
   filter = @index.catalog.filter_for(limits)
   runs = @relation.runs_for(member)
   key = MemberLimits { member, limits }
-  sums = @by_member.sums.get(key) else @weigh(turn, runs, key.limits, filter)
+  sums = @by_member.sums.get(key) else @sum_without_links(turn, runs, key.limits, filter)
   @by_member.offer(key, turn, sums)
   @by_member.end_turn(key, turn)
   @by_limits.end_turn(key.limits, turn)
@@ -65,22 +65,28 @@ pub fn Selector.select(edit self, turn: Int, member: Int, take limits: Limits) -
 }
 
 // Visits the positions that are in the runs or those that aren't, whichever are fewer.
-fn Selector.weigh(edit self, turn: Int, runs: [Run], limits: Limits, filter: Filter) -> List<Int> {
+fn Selector.sum_without_links(
+  edit self,
+  turn: Int,
+  runs: [Run],
+  limits: Limits,
+  filter: Filter,
+) -> List<Int> {
   proved require filter.kinds.size == @index.catalog.kind_count()
     and are_runs(runs, @index.catalog.slots.size)
   proved require filter.weights_of(@index.catalog.slots) == limits.weights_of(@index.catalog.slots)
   claim @index.blocks.are_sums(result, masked(filter.weights_of(@index.catalog.slots), runs))
 
-  if position_count(runs) <= @index.catalog.slots.size / 2 { return weigh(runs, @index, filter) }
+  if position_count(runs) <= @index.catalog.slots.size / 2 { return sum_runs(runs, @index, filter) }
 
-  all = @by_limits.sums.get(limits) else @index.weigh(filter)
+  all = @by_limits.sums.get(limits) else @index.sum_whole_blocks(filter)
   @by_limits.offer(limits, turn, all)
   subtract_gaps(all, runs, @index, filter)
 }
 
 // Every request takes time for each block anyway, so it isn't worth any memory to save fewer visits
 // than there are blocks.
-fn Selector.is_slow_to_weigh(self, member: Int) -> Bool {
+fn Selector.is_heavily_linked(self, member: Int) -> Bool {
   runs = @relation.runs_for(member)
   if runs.size > @index.blocks.count { return true }
 

@@ -1,6 +1,6 @@
 // The blocks' weights on any day.
 //
-// The changes are kept in order of day, with a snapshot of the weights after each stretch of as
+// The changes are stored in order of day, with a snapshot of the weights after each stretch of as
 // many changes as there are blocks. So a day's weights take one snapshot and less than a stretch of
 // changes, and the snapshots take one number for each change, however many days there are.
 

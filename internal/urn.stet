@@ -30,7 +30,7 @@ fn Candidates.holder(self, ticket: Int) -> Holder {
 
   match self {
     :remainder(totals, remainder) => {
-      proof keeps_holder(remainder.kept, totals.weights, ticket)
+      proof has_same_holder(remainder.remaining, totals.weights, ticket)
       totals.holder(remainder.original(ticket))
     }
     :selection(selection) => selection.holder(ticket)
@@ -119,7 +119,7 @@ pub fn Urn.take_winner(edit self, ticket: Int) -> Holder {
     and result.weight > 0
   claim @weights == (old @weights).with_item_at(result.position, 0)
 
-  proof keeps_holder(@weights, @candidates.weights(), ticket)
+  proof has_same_holder(@weights, @candidates.weights(), ticket)
   winner = @candidates.holder(@undrawn.at(ticket))
   prove every position in 0..@weights.size {
     if holds(@weights, position, ticket) { position == winner.position }
@@ -137,19 +137,19 @@ pub fn Urn.take_winner(edit self, ticket: Int) -> Holder {
 
 pub spec fn Candidates.weights(self) -> [Int] {
   match self {
-    :remainder(_, remainder) => remainder.kept
-    :selection(selection) => selection.kept
+    :remainder(_, remainder) => remainder.remaining
+    :selection(selection) => selection.remaining
   }
 }
 
 pub spec fn Candidates.are_valid(self) -> Bool {
   :remainder(totals, remainder) = self else return true
-  remainder.all == totals.weights and is_subset(remainder.kept, remainder.all)
+  remainder.all == totals.weights and is_subset(remainder.remaining, remainder.all)
 }
 
 pub spec fn Urn.is_full(self) -> Bool { @weights == @candidates.weights() }
 
-// Each position has either kept its whole weight or lost it.
+// Each position has either its whole weight or none.
 spec fn is_subset(after: [Int], before: [Int]) -> Bool {
   are_weights(after)
     and are_weights(before)
@@ -164,7 +164,7 @@ spec fn traces_back(numbers: [Int], after: [Int], before: [Int]) -> Bool {
     and every ticket, number in numbers { number == renumbered(after, before, ticket) }
 }
 
-proof fn keeps_holder(after: [Int], before: [Int], ticket: Int) {
+proof fn has_same_holder(after: [Int], before: [Int], ticket: Int) {
   require is_subset(after, before), 0 <= ticket < after.sum()
   claim 0 <= renumbered(after, before, ticket) < before.sum()
   claim holder_of(before, renumbered(after, before, ticket)) == holder_of(after, ticket)
