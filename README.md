@@ -272,7 +272,7 @@ An item is *ruled out* for a request if its pair is known or held out, if it's u
 - That a sample which is grown with fresh words is fair.
 - That the tree of undrawn tickets stays small, and so do the index and what a batch holds for later requests.
 - That this page's programs print what it shows, and that none starts a seed over (test/readme.sh).
-- That a program doesn't compile if it gives a date or a set of types that may be missing as a limit of an item, the rules or a request (test/missing_limits.sh), and that the rules' day is the only input that may be none (test/no_optional_inputs.sh).
+- That a program doesn't compile if it gives a date or a set of types that may be missing as a limit of an item, the rules or a request (test/missing_values.sh), and that the rules' day is the only input that may be none (test/no_optional_inputs.sh).
 
 A plain model that draws slips from a hat also checks the proved rules from outside. It has to give the same pairs, chances and shortfalls from the same words. Its cases include weights that add up to the largest Int, words that are passed over in the middle of a batch, rules with no day, and requests with their own days, types and lists to keep in both kinds of pool.
 

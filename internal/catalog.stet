@@ -1,5 +1,5 @@
-// The items and a request's limits as plain numbers. A request with its own limits weighs thousands
-// of items, and a slot is a quarter of an Item's size and has no text to look up.
+// The items, and a request's day and types, as plain numbers. A request with its own day or types
+// weighs thousands of items, and a slot is a quarter of an Item's size and has no text to look up.
 
 import ./items { DayLimit, Item, Rules }
 import ./relation { are_usable }
@@ -9,8 +9,8 @@ import ./request { Request }
 pub data Slot { weight: Int, kind: Size, first: i32, last: i32 }
 
 // A day's number, and the numbers of the allowed types, or none for all. They're in ascending
-// order, so requests with the same day and types have equal limits.
-pub data Limits { day: i32, kinds: List<Size>? }
+// order, so requests with the same day and types have equal keys.
+pub data FilterKey { day: i32, kinds: List<Size>? }
 
 // The same, with whether each type is allowed. That's quicker to test, but takes room for every
 // type.
@@ -66,12 +66,12 @@ pub fn Catalog.new(items: [Item], rules: Rules) -> Catalog {
 
 pub fn Catalog.kind_count(self) -> Size { @kind_numbers.size }
 
-pub fn Catalog.limits_for(self, request: Request, rules: Rules) -> Limits {
-  claim @are_limits_for(result, request, rules)
+pub fn Catalog.key_for(self, request: Request, rules: Rules) -> FilterKey {
+  claim @is_key_for(result, request, rules)
 
   // There's only no day if no allowed item has dates, and then all days are alike.
   day = i32(request.day_under(rules)?.day_number() else 0)
-  :only(names) = request.kinds else return Limits { day, kinds: none }
+  :only(names) = request.kinds else return FilterKey { day, kinds: none }
 
   var kinds = List<Size>()
   for name in names {
@@ -83,16 +83,16 @@ pub fn Catalog.limits_for(self, request: Request, rules: Rules) -> Limits {
   }
 
   kinds.sort()
-  Limits { day, kinds }
+  FilterKey { day, kinds }
 }
 
-pub fn Catalog.filter_for(self, limits: Limits) -> Filter {
-  proved require limits.are_below(@kind_count())
+pub fn Catalog.filter_for(self, key: FilterKey) -> Filter {
+  proved require key.is_below(@kind_count())
   claim result.kinds.size == @kind_count()
-  claim result.weights_of(@slots) == limits.weights_of(@slots)
+  claim result.weights_of(@slots) == key.weights_of(@slots)
 
-  var kinds = List.filled(@kind_count(), limits.kinds is none)
-  if limits.kinds is some(allowed) {
+  var kinds = List.filled(@kind_count(), key.kinds is none)
+  if key.kinds is some(allowed) {
     for done, kind in allowed {
       invariant every other, is_allowed in kinds { is_allowed == allowed[..done].has(other) }
 
@@ -100,7 +100,7 @@ pub fn Catalog.filter_for(self, limits: Limits) -> Filter {
     }
   }
 
-  Filter { day: limits.day, kinds }
+  Filter { day: key.day, kinds }
 }
 
 fn number_of(limit: DayLimit, unlimited: i32) -> i32 {
@@ -119,7 +119,7 @@ pub spec fn Filter.weight_of(self, slot: Slot) -> Int {
 
 pub spec fn Filter.weights_of(self, slots: [Slot]) -> [Int] { slots.map(slot => @weight_of(slot)) }
 
-pub spec fn Limits.are_below(self, kind_count: Int) -> Bool {
+pub spec fn FilterKey.is_below(self, kind_count: Int) -> Bool {
   if @kinds is some(kinds) {
     every kind in kinds { kind < kind_count }
   } else {
@@ -127,12 +127,12 @@ pub spec fn Limits.are_below(self, kind_count: Int) -> Bool {
   }
 }
 
-spec fn Limits.allow(self, kind: Size) -> Bool {
+spec fn FilterKey.allows(self, kind: Size) -> Bool {
   if @kinds is some(kinds) { kinds.has(kind) } else { true }
 }
 
-pub spec fn Limits.weights_of(self, slots: [Slot]) -> [Int] {
-  slots.map(slot => if @allow(slot.kind) { slot.weight_on(@day) } else { 0 })
+pub spec fn FilterKey.weights_of(self, slots: [Slot]) -> [Int] {
+  slots.map(slot => if @allows(slot.kind) { slot.weight_on(@day) } else { 0 })
 }
 
 pub spec fn Catalog.is_for(self, items: [Item], rules: Rules) -> Bool {
@@ -140,11 +140,11 @@ pub spec fn Catalog.is_for(self, items: [Item], rules: Rules) -> Bool {
     and every position, slot in @slots { is_slot_for(slot, items[position], rules, @kind_numbers) }
 }
 
-pub spec fn Catalog.are_limits_for(self, limits: Limits, request: Request, rules: Rules) -> Bool {
-  limits.are_below(@kind_numbers.size)
-    and (if request.day_under(rules) is some(day) { limits.day == day.day_number() } else { true })
+pub spec fn Catalog.is_key_for(self, key: FilterKey, request: Request, rules: Rules) -> Bool {
+  key.is_below(@kind_numbers.size)
+    and (if request.day_under(rules) is some(day) { key.day == day.day_number() } else { true })
     and every name, number in @kind_numbers {
-      limits.allow(number) == if request.kinds is :only(names) { names.has(name) } else { true }
+      key.allows(number) == if request.kinds is :only(names) { names.has(name) } else { true }
     }
 }
 
@@ -164,15 +164,15 @@ spec fn is_numbering(numbers: Map<Text, Size>) -> Bool {
   }
 }
 
-// The limits weigh the slots just as the request weighs the items.
-pub proof fn limits_agree(
+// The key weighs the slots just as the request weighs the items.
+pub proof fn key_agrees(
   catalog: Catalog,
-  limits: Limits,
+  key: FilterKey,
   request: Request,
   items: [Item],
   rules: Rules,
 ) {
-  require catalog.is_for(items, rules), catalog.are_limits_for(limits, request, rules)
+  require catalog.is_for(items, rules), catalog.is_key_for(key, request, rules)
   require request.day is :on(_) or every item in items { not rules.lack_day_for(item) }
-  claim limits.weights_of(catalog.slots) == request.weights_of(items, rules)
+  claim key.weights_of(catalog.slots) == request.weights_of(items, rules)
 }

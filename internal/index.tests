@@ -19,7 +19,7 @@ fn weights_on_day(text: Str, kinds: RequestKinds) -> List<Int> {
 
   index = Index.new(Catalog.new(items, rules))
   request = Request { member: 7, count: 1, day: :on(day(text)), kinds }
-  index.sum_whole_blocks(index.catalog.filter_for(index.catalog.limits_for(request, rules)))
+  index.sum_whole_blocks(index.catalog.filter_for(index.catalog.key_for(request, rules)))
 }
 
 test "an item counts from its first day to its last" {

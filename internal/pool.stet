@@ -2,7 +2,7 @@
 
 import json { Json }
 import ./bits { StuckBits, Ticket, every_word_was_tried, random_ticket, tickets_taken, words_read }
-import ./catalog { Catalog, limits_agree }
+import ./catalog { Catalog, key_agrees }
 import ./index { Index }
 import ./items { DayNeeded, Item, Kinds, Rules, Weighting }
 import ./keeping {
@@ -190,7 +190,7 @@ fn Pool.cache_for(self, request: Request, edit remainders: Map<Int, Remainder>) 
   claim if result is some(entry) { @is_entry_for(request, entry, remainders) }
 
   :fixed(totals) = @weights else return none
-  if request.has_own_limits(@rules) { return none }
+  if request.has_own_day_or_kinds(@rules) { return none }
   if remainders.position(request.member) is some(entry) { return entry }
 
   remainders.position_or_insert(request.member, @remainder_for(request, totals))
@@ -241,7 +241,7 @@ fn Pool.index_for(self, requests: [Request]) -> Frozen<Index>? {
   claim if result is some(index) { index.catalog.is_for(@items(), @rules) }
 
   if @weights is :by_day(index) { return index }
-  if requests.count(request => request.has_own_limits(@rules)) <= index_cost { return none }
+  if requests.count(request => request.has_own_day_or_kinds(@rules)) <= index_cost { return none }
   index_of(@relation, @rules)
 }
 
@@ -252,7 +252,7 @@ fn Pool.selector_for(self, requests: [Request], batch_index: Frozen<Index>?) -> 
   some(index) = batch_index else return none
   var selector = Selector.new(index, @relation)
   for turn, request in requests {
-    if request.has_own_limits(@rules) { selector.plan(turn, request, @rules) }
+    if request.has_own_day_or_kinds(@rules) { selector.plan(turn, request, @rules) }
   }
 
   selector
@@ -263,9 +263,9 @@ fn Pool.selection_for(self, request: Request, turn: Int, edit selector: Selector
   proved require request.day is :on(_) or not @needs_days()
   claim result.remaining == @weights_for(request) and @owns(selector)
 
-  limits = selector.index.catalog.limits_for(request, @rules)
-  proof limits_agree(selector.index.catalog, limits, request, @items(), @rules)
-  selector.select(turn, request.member, limits)
+  key = selector.index.catalog.key_for(request, @rules)
+  proof key_agrees(selector.index.catalog, key, request, @items(), @rules)
+  selector.select(turn, request.member, key)
 }
 
 fn Pool.totals_for(self, request: Request) -> Totals {
@@ -509,7 +509,7 @@ spec fn Pool.is_entry_for(
   remainders: Map<Int, Remainder>,
 ) -> Bool {
   opaque
-  not request.has_own_limits(@rules)
+  not request.has_own_day_or_kinds(@rules)
     and 0 <= entry < remainders.size
     and @is_remainder_for(remainders.value_at(entry), request.member)
 }

@@ -46,7 +46,7 @@ UnknownKeptItem is Shown {
 }
 
 // Naming the day that the rules already have is the same as leaving it out.
-internal fn Request.has_own_limits(self, rules: Rules) -> Bool {
+internal fn Request.has_own_day_or_kinds(self, rules: Rules) -> Bool {
   (@day is :on(day) and rules.day != day) or @kinds is :only(_)
 }
 

@@ -14,7 +14,7 @@ test "every ticket has the holder that it would if all the items were weighed" {
   request = Request { member: 7, count: 1, kinds: :only(Set.of(["type 0"])) }
   index = Index.new(Catalog.new(items, rules))
   runs = open_runs(excluded, size)
-  filter = index.catalog.filter_for(index.catalog.limits_for(request, rules))
+  filter = index.catalog.filter_for(index.catalog.key_for(request, rules))
   sums = sum_runs(runs, index, filter)
   expect subtract_gaps(index.sum_whole_blocks(filter), runs, index, filter) == sums
   selection = Selection.new(index, filter, runs, sums)

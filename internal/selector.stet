@@ -1,7 +1,7 @@
 // Makes the selections for one batch. Where the blocks are slow to weigh, the requests that need
 // the same weights share them.
 
-import ./catalog { Filter, Limits }
+import ./catalog { Filter, FilterKey }
 import ./index { Index }
 import ./items { Rules }
 import ./memo { Memo }
@@ -13,28 +13,31 @@ import ./selection { Selection, masked, subtract_gaps, sum_runs }
 // Adding up this many types is a small part of a request's time, so it isn't worth any memory.
 const few_kinds = 4
 
-data MemberLimits { member: Int, limits: Limits }
+data MemberKey { member: Int, filter: FilterKey }
 
 pub type Selector {
   pub readonly index: read Index,
   pub readonly relation: read Relation,
   // The weights of many types on one day, for any member.
-  by_limits: Memo<Limits>,
+  by_filter: Memo<FilterKey>,
   // The weights that are left once a heavily linked member's links are subtracted.
-  by_member: Memo<MemberLimits>,
+  by_member: Memo<MemberKey>,
 }
   claim @relation.item_list().size == @index.catalog.slots.size
-  claim every limits, sums in @by_limits.sums {
-    @index.blocks.are_sums(sums, limits.weights_of(@index.catalog.slots))
+  claim every key, sums in @by_filter.sums {
+    @index.blocks.are_sums(sums, key.weights_of(@index.catalog.slots))
   }
-  claim every key, sums in @by_member.sums {
-    @index.blocks.are_sums(sums, weights_for(key.member, key.limits, @index, @relation))
+  claim every member_key, sums in @by_member.sums {
+    @index.blocks.are_sums(
+      sums,
+      weights_for(member_key.member, member_key.filter, @index, @relation),
+    )
   }
 
 pub fn Selector.new(index: Index, relation: Relation) -> Selector {
   proved require relation.item_list().size == index.catalog.slots.size
 
-  Selector { index, relation, by_limits: Memo.new(), by_member: Memo.new() }
+  Selector { index, relation, by_filter: Memo.new(), by_member: Memo.new() }
 }
 
 // Call this for each request in order, before any is selected. It only affects time and memory.
@@ -43,24 +46,25 @@ pub fn Selector.plan(edit self, turn: Int, request: Request, rules: Rules) {
   has_many_links = @is_heavily_linked(request.member)
   if not has_many_kinds and not has_many_links { return }
 
-  limits = @index.catalog.limits_for(request, rules)
-  if has_many_kinds { @by_limits.plan(limits, turn) }
+  key = @index.catalog.key_for(request, rules)
+  if has_many_kinds { @by_filter.plan(key, turn) }
   if has_many_links {
-    @by_member.plan(MemberLimits { member: request.member, limits }, turn)
+    @by_member.plan(MemberKey { member: request.member, filter: key }, turn)
   }
 }
 
-pub fn Selector.select(edit self, turn: Int, member: Int, take limits: Limits) -> Selection {
-  proved require limits.are_below(@index.catalog.kind_count())
-  claim result.remaining == weights_for(member, old limits, @index, @relation)
+pub fn Selector.select(edit self, turn: Int, member: Int, take key: FilterKey) -> Selection {
+  proved require key.is_below(@index.catalog.kind_count())
+  claim result.remaining == weights_for(member, old key, @index, @relation)
 
-  filter = @index.catalog.filter_for(limits)
+  filter = @index.catalog.filter_for(key)
   runs = @relation.runs_for(member)
-  key = MemberLimits { member, limits }
-  sums = @by_member.sums.get(key) else @sum_without_links(turn, runs, key.limits, filter)
-  @by_member.offer(key, turn, sums)
-  @by_member.end_turn(key, turn)
-  @by_limits.end_turn(key.limits, turn)
+  member_key = MemberKey { member, filter: key }
+  sums =
+    @by_member.sums.get(member_key) else @sum_without_links(turn, runs, member_key.filter, filter)
+  @by_member.offer(member_key, turn, sums)
+  @by_member.end_turn(member_key, turn)
+  @by_filter.end_turn(member_key.filter, turn)
   Selection.new(@index, filter, runs, sums)
 }
 
@@ -69,18 +73,18 @@ fn Selector.sum_without_links(
   edit self,
   turn: Int,
   runs: [Run],
-  limits: Limits,
+  key: FilterKey,
   filter: Filter,
 ) -> List<Int> {
   proved require filter.kinds.size == @index.catalog.kind_count()
     and are_runs(runs, @index.catalog.slots.size)
-  proved require filter.weights_of(@index.catalog.slots) == limits.weights_of(@index.catalog.slots)
+  proved require filter.weights_of(@index.catalog.slots) == key.weights_of(@index.catalog.slots)
   claim @index.blocks.are_sums(result, masked(filter.weights_of(@index.catalog.slots), runs))
 
   if position_count(runs) <= @index.catalog.slots.size / 2 { return sum_runs(runs, @index, filter) }
 
-  all = @by_limits.sums.get(limits) else @index.sum_whole_blocks(filter)
-  @by_limits.offer(limits, turn, all)
+  all = @by_filter.sums.get(key) else @index.sum_whole_blocks(filter)
+  @by_filter.offer(key, turn, all)
   subtract_gaps(all, runs, @index, filter)
 }
 
@@ -95,8 +99,8 @@ fn Selector.is_heavily_linked(self, member: Int) -> Bool {
 }
 
 // Each item's weight as a candidate, which is 0 if it isn't one.
-pub spec fn weights_for(member: Int, limits: Limits, index: Index, relation: Relation) -> [Int] {
-  weights = limits.weights_of(index.catalog.slots)
+pub spec fn weights_for(member: Int, key: FilterKey, index: Index, relation: Relation) -> [Int] {
+  weights = key.weights_of(index.catalog.slots)
   range_list(0, weights.size)
     .map(position => if relation.is_absent(member, position) { weights[position] } else { 0 })
 }

@@ -25,9 +25,9 @@ fn held_after_each(requests: [Request]) -> List<Int> {
   for turn, request in requests { selector.plan(turn, request, rules) }
 
   List.filled_by(requests.size, turn => {
-    limits = index.catalog.limits_for(requests[turn], rules)
-    _ = selector.select(turn, requests[turn].member, limits)
-    selector.by_limits.sums.size + selector.by_member.sums.size
+    key = index.catalog.key_for(requests[turn], rules)
+    _ = selector.select(turn, requests[turn].member, key)
+    selector.by_filter.sums.size + selector.by_member.sums.size
   })
 }
 

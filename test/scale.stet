@@ -106,11 +106,11 @@ fn seeded_batch(pool: Pool, requests: [Request], seed: Int) -> List<Sample> {
 }
 
 // This isn't in a .tests file because parallel loops only get one thread there.
-fn check_sharing(pool: Pool, requests: [Request]) {
+fn check_threads(pool: Pool, requests: [Request]) {
   together = parallel.filled_by(32, seed => seeded_batch(pool, requests, seed))
   alone = List.filled_by(32, seed => seeded_batch(pool, requests, seed))
   if together != alone {
-    panic("threads that share a pool changed each other's samples")
+    panic("threads that use one pool changed each other's samples")
   }
 }
 
@@ -125,7 +125,7 @@ fn main() {
 
   everyone = List.filled_by(member_count, member => Request { member, count: 10 })
   ordinary = try_batch("10 for each of 200,000 members", pool, everyone, 10, () => rng.next())
-  check_sharing(pool, everyone[..1000])
+  check_threads(pool, everyone[..1000])
 
   for_hub = List.filled(100_000, Request { member: hub, count: 20 })
   for_striped = List.filled(100_000, Request { member: striped, count: 10 })

@@ -150,7 +150,7 @@ fn expect_same_as_model(
     return
   }
 
-  // An ordinary pool only indexes a batch if many of its requests have their own limits.
+  // An ordinary pool only indexes a batch if many of its requests have their own day or types.
   pool = Pool.new(relation, rules)
   for size in [min(requests.size, 8), requests.size] {
     expect_same_samples(pool, items, known + held_out, rules, requests[..size], source)
@@ -199,7 +199,7 @@ fn random_items(size: ItemCount, edit rng: random.Rng) -> List<Item> {
 fn random_kinds(edit rng: random.Rng) -> Set<Text> { Set.of(kinds.filter(_ => rng.chance(0.7))) }
 
 // Its day, if it gets one, may be before or after all of the items' dates.
-fn with_random_limits(request: Request, edit rng: random.Rng) -> Request {
+fn with_random_day_and_kinds(request: Request, edit rng: random.Rng) -> Request {
   Request {
     ..request,
     day: if rng.chance(0.6) { :on(nth_day(rng.below(7) - 1)) } else { :from_pool },
@@ -226,7 +226,7 @@ fn expect_random_batch_agrees(
   rules = Rules { weighting, kinds: allowed, day }
   plain =
     List.filled_by(12, _ => Request { member: rng.below(5), count: rng.below(items.size + 3) })
-  var requests = plain + plain.map(request => with_random_limits(request, edit rng))
+  var requests = plain + plain.map(request => with_random_day_and_kinds(request, edit rng))
   requests += requests.map(request => with_random_list(request, items, edit rng))
   rng.shuffle(edit requests)
   for is_awkward in [false, true] {

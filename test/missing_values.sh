@@ -1,10 +1,10 @@
 #!/bin/sh
-# A program that gives a value that may be missing as a limit must not compile.
+# A program that gives a date or a set of types that may be missing must not compile.
 
 set -eu
 
 mkdir -p tmp
-program=tmp/missing_limit.stet
+program=tmp/missing_value.stet
 trap 'rm -f "$program"' EXIT
 status=0
 

@@ -1,4 +1,4 @@
-// The ways to give a limit, and to give none.
+// The ways to give an item's dates and a pool's types, and to leave them out.
 
 import absent { BadData, DayLimit, DayNeeded, Item, Pool, Relation, Request, Rules }
 import time { Date }

@@ -1,4 +1,4 @@
-// Requests in one batch that have a member, a day or types in common.
+// A request's sample doesn't depend on the rest of its batch.
 
 import absent { Item, Pair, Pool, Relation, Request, Rules }
 import ./helpers { day, five_items, outcomes, zeros }
