@@ -15,6 +15,7 @@ import ./internal/items
 import ./internal/pool
 import ./internal/relation
 import ./internal/request
+import ./internal/sample
 
 // Something that a member can be paired with, and its weight, type and dates.
 pub type Item = items.Item
@@ -53,13 +54,13 @@ pub type RequestDay = request.RequestDay
 pub type RequestKinds = request.RequestKinds
 
 // The draws for one request, and its shortfall.
-pub type Sample = pool.Sample
+pub type Sample = sample.Sample
 
 // An absent pair and its chance.
-pub type Draw = pool.Draw
+pub type Draw = sample.Draw
 
 // An exact fraction.
-pub type Chance = pool.Chance
+pub type Chance = sample.Chance
 
 // How `Relation.new` fails.
 pub type BadData = relation.BadData

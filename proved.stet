@@ -6,11 +6,11 @@ import ./absent {
   Item, Pair, Pool, Relation, Request, Rules, Sample, UndatedRequest, UnknownKeptItem,
 }
 import ./internal/bits { random_ticket, ticket_of, tickets_taken, words_read }
-import ./internal/keeping {
+import ./internal/keeping_terms {
   is_eligible, is_first_unknown, keep_unknown_id, kept_from, weights_without,
 }
-import ./internal/pool { draw_count, is_right, rest_are_winners }
 import ./internal/relation { are_listed, are_usable, have_distinct_ids, is_among }
+import ./internal/sample_terms { draw_count, is_right, rest_are_winners }
 
 pub data OutOfBits {}
 
