@@ -33,6 +33,8 @@ fn Pool.sample<E>(
   }
 
   var urn = Urn.new(candidates)
+
+  // Most requests keep nothing, so they skip the work of looking up an empty list.
   kept = if request.keep.is_empty() { List<Draw>() } else { @take_kept(request, edit urn) }
   prove urn.weights == weights_without(@kept_for(request), @items(), candidates.weights())
   prove are_kept(kept, request.member, @kept_for(request))
@@ -50,6 +52,7 @@ fn Pool.sample<E>(
   Sample {
     member: request.member,
     shortfall,
+    // Joining the lists would move every draw, even if nothing was kept.
     draws: if kept.is_empty() { drawn } else { kept + drawn },
   }
 }

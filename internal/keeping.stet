@@ -52,6 +52,5 @@ fn Pool.take_kept(self, request: Request, edit urn: Urn) -> List<Draw> {
   })
 
   urn.take_out(positions)
-  if draws.size > request.count { never }
   draws
 }

@@ -131,8 +131,6 @@ pub fn Pool.draw<E>(self, requests: [Request], bits: fn() -> u64 fails E) -> Lis
   @check_kept_ids(requests)
   batch_index = @index_for(requests)
   var selector = @selector_for(requests, batch_index)
-
-  // A member with many links tends to have many requests, so its exclusions are subtracted once.
   var remainders = Map<Int, Remainder>(), samples = List<Sample>()
   for done, request in requests {
     invariant samples.size == done and @are_right(samples, requests)
@@ -143,8 +141,8 @@ pub fn Pool.draw<E>(self, requests: [Request], bits: fn() -> u64 fails E) -> Lis
 
     spec earlier = tickets_taken()
     entry = @cache_for(request, edit remainders)
-    source = @source_for(request, done, entry, remainders, edit selector)
-    samples.push(@sample(request, source.candidates(), bits))
+    candidates = @candidates_for(request, done, entry, remainders, edit selector)
+    samples.push(@sample(request, candidates, bits))
     proof one_more_sample(self, samples, requests, earlier, tickets_taken()[earlier.size..])
     prove tickets_taken() == earlier + tickets_taken()[earlier.size..]
   }

@@ -1,59 +1,17 @@
-// Finds a request's candidates.
+// Finds a request's candidates by one of three routes, each of which is a case of `Candidates`.
+// They give the same tickets to the same items, so the choice only affects time and memory.
+//
+// 1. `:cached`. A request with no day or types of its own uses the totals that `Pool.new` made. A
+//    member with many links tends to have many requests, so its exclusions are subtracted once for
+//    the batch, and the remainder is cached.
+// 2. `:indexed`. If the batch has an index, any other request gets a selection from it, without a
+//    visit to every item. A pool from `with_day_per_request` always takes this route.
+// 3. `:weighed`. With no index, such a request weighs every item for itself.
+//
+// `Pool.draw` calls `index_for` and `selector_for` once for a batch, and then `cache_for` and
+// `candidates_for` for each request.
 
 part of pool
-
-// Where a request's candidates come from. It owns whatever was made for that request alone.
-type Source =
-  | cached(read Totals, read Remainder)
-  | remainder(Totals, Remainder)
-  | selection(Selection)
-
-fn Source.candidates(self) -> Candidates {
-  match self {
-    :cached(totals, remainder) => :remainder(totals, remainder)
-    :remainder(totals, remainder) => :remainder(totals, remainder)
-    :selection(selection) => :selection(selection)
-  }
-}
-
-// If the request can use its member's entry in the cache, this makes sure that there is one, and
-// returns its position.
-fn Pool.cache_for(self, request: Request, edit remainders: Map<Int, Remainder>) -> Int? {
-  proved require @are_remainders(remainders)
-  claim @are_remainders(remainders)
-  claim if result is some(entry) { @is_entry_for(request, entry, remainders) }
-
-  :fixed(totals) = @weights else return none
-  if request.has_own_day_or_kinds(@rules) { return none }
-  if remainders.position(request.member) is some(entry) { return entry }
-
-  remainders.position_or_insert(request.member, @remainder_for(request, totals))
-}
-
-fn Pool.source_for(
-  self,
-  request: Request,
-  turn: Int,
-  entry: Int?,
-  remainders: Map<Int, Remainder>,
-  edit selector: Selector?,
-) -> Source {
-  proved require @can_use(selector)
-  proved require request.day is :on(_) or not @needs_days()
-  proved require if entry is some(cached) { @is_entry_for(request, cached, remainders) }
-  claim result.candidates().are_valid() and result.candidates().weights() == @weights_for(request)
-  claim @can_use(selector)
-
-  if @weights is :fixed(totals) and entry is some(cached) {
-    :cached(totals, remainders.value_at(cached))
-  } else if edit selector is some(indexed) {
-    :selection(@selection_for(request, turn, edit indexed))
-  } else {
-    totals = @totals_for(request)
-    remainder = @remainder_for(request, totals)
-    :remainder(totals, remainder)
-  }
-}
 
 // Making an index takes about as long as weighing every item this many times.
 const index_cost = 10
@@ -68,6 +26,7 @@ fn Pool.index_for(self, requests: [Request]) -> Frozen<Index>? {
   index_of(@relation, @rules)
 }
 
+// Tells the selector which requests are coming, so that it can hold the work that they share.
 fn Pool.selector_for(self, requests: [Request], batch_index: Frozen<Index>?) -> Selector? {
   proved require if batch_index is some(index) { index.catalog.is_for(@items(), @rules) }
   claim @can_use(result)
@@ -79,6 +38,46 @@ fn Pool.selector_for(self, requests: [Request], batch_index: Frozen<Index>?) -> 
   }
 
   selector
+}
+
+// If the request takes the first route, this makes sure that its member's remainder is in the
+// cache, and returns its position there. It's apart from `candidates_for` because a function can't
+// return a borrow of what it edits, and the position saves looking the member up again.
+fn Pool.cache_for(self, request: Request, edit remainders: Map<Int, Remainder>) -> Int? {
+  proved require @are_remainders(remainders)
+  claim @are_remainders(remainders)
+  claim if result is some(entry) { @is_entry_for(request, entry, remainders) }
+
+  :fixed(totals) = @weights else return none
+  if request.has_own_day_or_kinds(@rules) { return none }
+  if remainders.position(request.member) is some(entry) { return entry }
+
+  remainders.position_or_insert(request.member, @remainder_for(request, totals))
+}
+
+fn Pool.candidates_for(
+  self,
+  request: Request,
+  turn: Int,
+  entry: Int?,
+  remainders: Map<Int, Remainder>,
+  edit selector: Selector?,
+) -> Candidates {
+  proved require @can_use(selector)
+  proved require request.day is :on(_) or not @needs_days()
+  proved require if entry is some(cached) { @is_entry_for(request, cached, remainders) }
+  claim result.are_valid() and result.weights() == @weights_for(request)
+  claim @can_use(selector)
+
+  if @weights is :fixed(totals) and entry is some(cached) {
+    :cached(totals, remainders.value_at(cached))
+  } else if edit selector is some(indexed) {
+    :indexed(@selection_for(request, turn, edit indexed))
+  } else {
+    totals = @totals_for(request)
+    remainder = @remainder_for(request, totals)
+    :weighed(totals, remainder)
+  }
 }
 
 fn Pool.selection_for(self, request: Request, turn: Int, edit selector: Selector) -> Selection {

@@ -12,15 +12,20 @@ import ./rope { Rope }
 import ./selection { Selection }
 import ./totals { Holder, Totals }
 
-// A request's candidates, before any of them is drawn.
-pub type Candidates = remainder(read Totals, read Remainder) | selection(read Selection)
+// A request's candidates, before any of them is drawn. routes.stet says which case a request gets.
+// The first borrows what the pool and the batch hold, and the others were made for one request.
+pub type Candidates =
+  | cached(read Totals, read Remainder)
+  | indexed(Selection)
+  | weighed(Totals, Remainder)
 
 fn Candidates.total(self) -> Int {
   claim result == @weights().sum()
 
   match self {
-    :remainder(_, remainder) => remainder.total()
-    :selection(selection) => selection.total()
+    :cached(_, remainder) => remainder.total()
+    :indexed(selection) => selection.total()
+    :weighed(_, remainder) => remainder.total()
   }
 }
 
@@ -29,12 +34,18 @@ fn Candidates.holder(self, ticket: Int) -> Holder {
   claim result.is_for(ticket, @weights())
 
   match self {
-    :remainder(totals, remainder) => {
-      proof has_same_holder(remainder.remaining, totals.weights, ticket)
-      totals.holder(remainder.original(ticket))
-    }
-    :selection(selection) => selection.holder(ticket)
+    :cached(totals, remainder) => holder_in(remainder, totals, ticket)
+    :indexed(selection) => selection.holder(ticket)
+    :weighed(totals, remainder) => holder_in(remainder, totals, ticket)
   }
+}
+
+fn holder_in(remainder: Remainder, totals: Totals, ticket: Int) -> Holder {
+  proved require is_left_of(remainder, totals) and 0 <= ticket < remainder.remaining.sum()
+  claim result.is_for(ticket, remainder.remaining)
+
+  proof has_same_holder(remainder.remaining, totals.weights, ticket)
+  totals.holder(remainder.original(ticket))
 }
 
 fn Candidates.before(self, position: Int) -> Int {
@@ -42,13 +53,14 @@ fn Candidates.before(self, position: Int) -> Int {
   claim result == first_ticket(@weights(), position)
 
   match self {
-    :remainder(totals, remainder) => remainder.before(position, totals)
-    :selection(selection) => selection.before(position)
+    :cached(totals, remainder) => remainder.before(position, totals)
+    :indexed(selection) => selection.before(position)
+    :weighed(totals, remainder) => remainder.before(position, totals)
   }
 }
 
 pub type Urn {
-  candidates: Candidates,
+  candidates: read Candidates,
   // The tickets that are left, as the candidates number them.
   undrawn: Rope,
   // Each position's weight, which is 0 if it's excluded or has been taken out.
@@ -137,13 +149,21 @@ pub fn Urn.take_winner(edit self, ticket: Int) -> Holder {
 
 pub spec fn Candidates.weights(self) -> [Int] {
   match self {
-    :remainder(_, remainder) => remainder.remaining
-    :selection(selection) => selection.remaining
+    :cached(_, remainder) => remainder.remaining
+    :indexed(selection) => selection.remaining
+    :weighed(_, remainder) => remainder.remaining
   }
 }
 
 pub spec fn Candidates.are_valid(self) -> Bool {
-  :remainder(totals, remainder) = self else return true
+  match self {
+    :cached(totals, remainder) => is_left_of(remainder, totals)
+    :indexed(_) => true
+    :weighed(totals, remainder) => is_left_of(remainder, totals)
+  }
+}
+
+spec fn is_left_of(remainder: Remainder, totals: Totals) -> Bool {
   remainder.all == totals.weights and is_subset(remainder.remaining, remainder.all)
 }
 

@@ -21,7 +21,8 @@ test "an urn has the tickets of just the candidates that weren't taken" (
   rng.shuffle(edit taken)
   totals = Totals.new(entries.map(entry => Int(entry.weight)))
   remainder = Remainder.new(totals, open_runs(excluded, entries.size))
-  var urn = Urn.new(:remainder(totals, remainder))
+  candidates = Candidates.weighed(totals, remainder)
+  var urn = Urn.new(candidates)
   urn.take_out(taken)
   for (position, weight) in expected {
     expect urn.take_winner(0) == Holder { position, weight, offset: 0 }
