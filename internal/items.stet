@@ -53,9 +53,11 @@ internal fn Rules.tickets_for(self, item: Item) -> Int fails DayNeeded {
   // The type comes first, since the processor can't predict a test of the dates, and a pool for a
   // few types spares most items that test.
   if not @kinds.include(item.kind) { return 0 }
+  if item.is_available_on(@day) { return @weighting.tickets_for(item) }
 
-  if @day is none and item.has_dates() { fail DayNeeded { item: item.id } }
-  if item.is_available_on(@day) { @weighting.tickets_for(item) } else { 0 }
+  // If there's no day, then the item failed that test just because it has dates.
+  if @day is none { fail DayNeeded { item: item.id } }
+  0
 }
 
 // Returns how many tickets the item gets if it's allowed.
@@ -72,13 +74,18 @@ internal fn Kinds.include(self, kind: Str) -> Bool {
 
 // With no day, only an item that has no dates is sure to be available.
 internal fn Item.is_available_on(self, day: Date?) -> Bool {
-  date = day else return not @has_dates()
-  if @first_day is :on(first) and date < first { return false }
-  if @last_day is :on(last) and last < date { return false }
+  if @first_day is :on(first) {
+    date = day else return false
+    if date < first { return false }
+  }
+
+  if @last_day is :on(last) {
+    date = day else return false
+    if last < date { return false }
+  }
+
   true
 }
-
-fn Item.has_dates(self) -> Bool { @first_day is :on(_) or @last_day is :on(_) }
 
 // The claims are written in these terms. They check the code above, so they don't call it.
 
