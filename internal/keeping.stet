@@ -52,5 +52,9 @@ fn Pool.take_kept(self, request: Request, edit urn: Urn) -> List<Draw> {
   })
 
   urn.take_out(positions)
+
+  // The claim above says this too, but it takes too long a proof to remove a guard. With this line,
+  // the compiler can see that the number that's left to draw isn't negative.
+  if draws.size > request.count { never }
   draws
 }

@@ -71,7 +71,7 @@ pub type Urn {
 
 pub fn Urn.new(candidates: Candidates) -> Urn {
   proved require candidates.are_valid()
-  claim result.weights == candidates.weights()
+  claim result.weights == candidates.weights() and result.is_full()
 
   Urn {
     candidates,
@@ -167,7 +167,12 @@ spec fn is_left_of(remainder: Remainder, totals: Totals) -> Bool {
   remainder.all == totals.weights and is_subset(remainder.remaining, remainder.all)
 }
 
-pub spec fn Urn.is_full(self) -> Bool { @weights == @candidates.weights() }
+// If this weren't opaque, the proofs in proved.stet that follow the user's words would get lost in
+// the three kinds of candidates.
+pub spec fn Urn.is_full(self) -> Bool {
+  opaque
+  @weights == @candidates.weights()
+}
 
 // Each position has either its whole weight or none.
 spec fn is_subset(after: [Int], before: [Int]) -> Bool {
