@@ -33,7 +33,7 @@ pub fn random_ticket<E>(total: Int, bits: fn() -> u64 fails E) -> Ticket fails E
     fails
   }
 
-  // Unless the source fails, it only gives up after 128 words. NOTES.md promises that number, so
+  // Unless the source fails, it only gives up after 128 words. README.md promises that number, so
   // it's written out here and isn't taken from `max_words`.
   claim words_read().size <= 128
   claim if fails and words_read().last() is some(some(_)) {
