@@ -142,6 +142,8 @@ pub fn Pool.draw<E>(self, requests: [Request], bits: fn() -> u64 fails E) -> Lis
     spec earlier = tickets_taken()
     entry = @cache_for(request, edit remainders)
     candidates = @candidates_for(request, done, entry, remainders, edit selector)
+
+    // Every route leads to this one call, since proved.stet can't follow `bits` through several.
     samples.push(@sample(request, candidates, bits))
     proof one_more_sample(self, samples, requests, earlier, tickets_taken()[earlier.size..])
     prove tickets_taken() == earlier + tickets_taken()[earlier.size..]
