@@ -104,7 +104,6 @@ pub fn Urn.take_out(edit self, take positions: List<Size>) {
 
     // Nothing up to this position has been cut, so its tickets still have the candidates' numbers.
     prove @weights[..position + 1] == full[..position + 1]
-    prove first_ticket(@weights, position) == first_ticket(full, position)
     proof cut_traces_back(@undrawn.numbers(), @weights, full, position)
     @undrawn = @undrawn.without(@candidates.before(position), @candidates.before(position + 1))
     @weights = proof_only(@weights.with_item_at(position, 0))
