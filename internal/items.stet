@@ -60,20 +60,23 @@ internal fn Rules.tickets_for(self, item: Item) -> Int fails DayNeeded {
   0
 }
 
+// The next three run for every item. They're inline so that a development build doesn't call them
+// either, since that's the build that test/make_pool.stet times.
+
 // Returns how many tickets the item gets if it's allowed.
-internal fn Weighting.tickets_for(self, item: Item) -> Int {
+internal inline fn Weighting.tickets_for(self, item: Item) -> Int {
   match self {
     :uniform => 1
     :popularity => item.weight
   }
 }
 
-internal fn Kinds.include(self, kind: Str) -> Bool {
+internal inline fn Kinds.include(self, kind: Str) -> Bool {
   if self is :only(kinds) { kinds.has(kind) } else { true }
 }
 
 // With no day, only an item that has no dates is sure to be available.
-internal fn Item.is_available_on(self, day: Date?) -> Bool {
+internal inline fn Item.is_available_on(self, day: Date?) -> Bool {
   if @first_day is :on(first) {
     date = day else return false
     if date < first { return false }

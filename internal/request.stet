@@ -64,7 +64,7 @@ internal inline fn Request.allows(self, item: Item, rules: Rules) -> Bool {
     and rules.kinds.include(item.kind)
 }
 
-fn RequestKinds.include(self, kind: Str) -> Bool {
+inline fn RequestKinds.include(self, kind: Str) -> Bool {
   if self is :only(kinds) { kinds.has(kind) } else { true }
 }
 

@@ -36,7 +36,8 @@ pub fn Totals.with_room(size: Size) -> Totals {
   Totals { sums, weights: proof_only([]) }
 }
 
-pub fn Totals.push(edit self, weight: Int) {
+// `Pool.new` calls this for every item, so it and `total` are inline even in a development build.
+pub inline fn Totals.push(edit self, weight: Int) {
   proved require 0 <= weight <= Int.max_value() - @weights.sum()
   claim @weights == old @weights + [weight]
 
@@ -51,7 +52,7 @@ pub fn Totals.before(self, position: Size) -> Int {
   @sums[position]
 }
 
-pub fn Totals.total(self) -> Int {
+pub inline fn Totals.total(self) -> Int {
   claim result == @weights.sum()
 
   @sums[@sums.size - 1]
